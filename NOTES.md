@@ -1,0 +1,21 @@
+# Notes
+
+## Open questions
+- **Should a forced pairing stop the draw?** The spec asks for a warning, so `draw` warns and goes on.
+- **Is a secret given away if someone can work it out from their own slip?** With three people, each
+  slip settles the whole draw. The spec speaks only of pairings that the exclusions force, so only
+  those get a warning.
+- **What is "last year" if the family skipped a year?** It's the latest earlier draw that was
+  supplied, however old, since that's the one that people remember.
+- **How many is "about sixteen"?** Up to 20 are accepted. That's the most whose draws can always be
+  numbered in 64 bits.
+
+## Rules that must always hold
+1. Everyone gives once and receives once.
+2. Nobody draws themselves, a housemate, last year's recipient or anyone else who's excluded.
+3. Each legal draw has exactly one number, and each number is as likely as any other.
+4. The count of draws and each pairing's chance are exact.
+5. The organizer is warned of every pairing that the exclusions force.
+6. "No draw exists" is said only when it's true, and relaxing what's suggested does allow a draw.
+7. A slip tells only its own giver's secret, and a draw that's been written is never replaced or left
+   half written.
