@@ -1,0 +1,101 @@
+// Counts the legal draws, by a recurrence over the subsets of people who have been drawn.
+//
+// Givers draw in order, so a subset of k people stands for the point where the first k givers have
+// drawn them. The ways to finish from there don't depend on who drew whom.
+part proofs/counting
+
+import ./exclusions { Rules, is_legal, is_legal_start }
+
+// Every legal draw, in order. This is what the claims measure the code against.
+pub spec fn legal_draws(rules: Rules) -> [List<Int>] { finishes(rules, [], 0) }
+
+// The legal draws that begin with `start`, in which the next giver draws `least` or someone later.
+spec fn finishes(rules: Rules, start: [Int], least: Int) -> [List<Int>] {
+  decreases (rules.size - start.size, rules.size - least)
+
+  if start.size >= rules.size { return [start] }
+  if least >= rules.size { return [] }
+  later = finishes(rules, start, least + 1)
+  if rules.allows(start.size, least) and not start.has(least) {
+    finishes(rules, start + [least], 0) + later
+  } else {
+    later
+  }
+}
+
+// That list has all the legal draws, nothing else, and none of them twice.
+pub proof fn each_legal_draw_is_listed_once(rules: Rules, draw: [Int]) {
+  claim legal_draws(rules).count_of(draw) == if is_legal(rules, draw) { 1 } else { 0 }
+
+  finishes_lists_once(rules, [], 0, draw)
+}
+
+// A subset has a bit for each person.
+fn has(subset: Int, person: Int) -> Bool {
+  0 <= person < exclusions.max_people and (subset >> person) & 1 == 1
+}
+
+fn adding(subset: Int, person: Int) -> Int {
+  require 0 <= person < exclusions.max_people
+
+  subset | (1 << person)
+}
+
+fn can_draw(rules: Rules, giver: Int, recipient: Int, taken: Int) -> Bool {
+  rules.allows(giver, recipient) and not has(taken, recipient)
+}
+
+// For each subset, `ways` has the number of ways to finish the draw once those people are taken.
+pub type Draws { pub readonly rules: Rules, ways: List<Int> }
+  claim @ways.size == 1 << @rules.size
+  claim every taken in 0..@ways.size {
+    @ways[taken] == ways_to_finish(@rules, taken.count_ones(), taken, 0)
+  }
+
+pub fn Draws.of(rules: Rules) -> Draws {
+  claim result.rules == rules
+
+  var ways = List.filled(1 << rules.size, 0)
+  for taken in reverse 0..1 << rules.size {
+    invariant ways.size == 1 << rules.size
+    invariant every done in taken..ways.size {
+      ways[done] == ways_to_finish(rules, done.count_ones(), done, 0)
+    }
+
+    ways[taken] = add_up_ways(rules, ways, taken)
+  }
+
+  Draws { rules, ways }
+}
+
+// One step of the recurrence. It reads only the entries of larger subsets.
+fn add_up_ways(rules: Rules, ways: [Int], taken: Int) -> Int {
+  proved require 0 <= taken < ways.size and ways.size == 1 << rules.size
+  proved require every done in taken + 1..ways.size {
+    ways[done] == ways_to_finish(rules, done.count_ones(), done, 0)
+  }
+
+  claim result == ways_to_finish(rules, taken.count_ones(), taken, 0)
+
+  giver = taken.count_ones()
+  if giver >= rules.size { return 1 }
+  var total = 0
+  for recipient in 0..rules.size {
+    invariant total + ways_to_finish(rules, giver, taken, recipient)
+      == ways_to_finish(rules, giver, taken, 0)
+
+    if can_draw(rules, giver, recipient, taken) {
+      proof adding_grows(rules.size, taken, recipient)
+      total += ways[adding(taken, recipient)]
+    }
+  }
+
+  total
+}
+
+pub fn Draws.count(self) -> Int {
+  claim result == legal_draws(@rules).size
+
+  proof ways_count_finishes(@rules, [], 0, 0)
+  @ways[0]
+}

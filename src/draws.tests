@@ -1,0 +1,29 @@
+import ./exclusions { Exclusion, Headcount }
+import ./model { Sample }
+
+fn draws_of(size: Headcount, list: [Exclusion]) -> Draws { Draws.of(Rules.of(size, list)) }
+
+test "with no exclusions, the counts are the numbers of derangements" {
+  expect draws_of(1, []).count() == 0
+  expect draws_of(2, []).count() == 1
+  expect draws_of(5, []).count() == 44
+  expect draws_of(16, []).count() == 7_697_064_251_745
+}
+
+// These counts are from sequence A000316 in the OEIS.
+test "couples" {
+  var couples = List<Exclusion>()
+  for first in 0..10 by 2 { couples.push(:household([first, first + 1])) }
+  expect draws_of(4, couples[..2]).count() == 4
+  expect draws_of(6, couples[..3]).count() == 80
+  expect draws_of(10, couples).count() == 440_192
+}
+
+test "a household of more than half the family leaves no draw" {
+  expect draws_of(5, [:household([0, 1, 2])]).count() == 0
+}
+
+test "the count matches the model's" (sample: Sample) {
+  expect draws_of(sample.size, sample.exclusions()).count()
+    == model.all_draws(sample.size, sample.exclusions()).size
+}

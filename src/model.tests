@@ -1,0 +1,47 @@
+// A slow and obvious version of the draw: try every order of the people, and keep the legal ones.
+import ./exclusions { Exclusion, Pairing }
+
+type Person = Int where 0 <= it < 6
+type Sketch = household(Person, Person, Person) | barred(Person, Person) | repeat(Person, Person)
+
+// A small family, for tests to generate.
+pub data Sample { size: SampleSize, sketches: List<Sketch> }
+pub type SampleSize = Int where 2 <= it <= 6
+
+pub fn Sample.exclusions(self) -> List<Exclusion> {
+  @sketches.map(sketch => match sketch {
+    :household(a, b, c) => Exclusion.household([a % @size, b % @size, c % @size])
+    :barred(a, b) => Exclusion.barred(Pairing { giver: a % @size, recipient: b % @size })
+    :repeat(a, b) => Exclusion.repeat(2026, Pairing { giver: a % @size, recipient: b % @size })
+  })
+}
+
+fn orders(size: Int) -> List<List<Int>> {
+  var orders: List<List<Int>> = [[]]
+  for _ in 0..size {
+    var longer = List<List<Int>>()
+    for order in orders {
+      for person in 0..size {
+        if not order.has(person) { longer.push(order + [person]) }
+      }
+    }
+
+    orders = longer
+  }
+
+  orders
+}
+
+fn breaks(draw: [Int], exclusion: Exclusion) -> Bool {
+  match exclusion {
+    :household(members) => members.any(member => members.has(draw[member]))
+    :barred(pairing) | :repeat(_, pairing) => draw[pairing.giver] == pairing.recipient
+  }
+}
+
+pub fn all_draws(size: Int, list: [Exclusion]) -> List<List<Int>> {
+  orders(size).filter(draw => {
+    (every giver, recipient in draw { giver != recipient })
+      and not list.any(exclusion => breaks(draw, exclusion))
+  })
+}
