@@ -99,3 +99,72 @@ pub fn Draws.count(self) -> Int {
   proof ways_count_finishes(@rules, [], 0, 0)
   @ways[0]
 }
+
+// Returns the draw with this number. They're numbered from 1.
+pub fn Draws.pick(self, number: Int) -> List<Int> {
+  require 1 <= number <= @count()
+  claim result == legal_draws(@rules)[number - 1]
+  claim is_legal(@rules, result)
+  claim never panics
+  claim terminates
+
+  var draw = List<Int>(), taken = 0, to_skip = number - 1
+  for giver in 0..@rules.size {
+    invariant draw.size == giver and taken.count_ones() == giver
+    invariant is_subset_of(@rules, draw, taken)
+    invariant finishes(@rules, draw, 0).get(to_skip) == legal_draws(@rules)[number - 1]
+
+    recipient = @next_recipient(proof_only(draw), taken, edit to_skip)
+    proof adding_grows(@rules.size, taken, recipient)
+    draw.push(recipient)
+    taken = adding(taken, recipient)
+  }
+
+  proof each_legal_draw_is_listed_once(@rules, draw)
+  draw
+}
+
+// Each recipient that's open to the next giver has a run of the remaining draws. This passes over
+// whole runs while it can, and leaves `to_skip` as a position in the run that it stops at.
+fn Draws.next_recipient(self, start: ProofOnly<List<Int>>, taken: Int, edit to_skip: Int) -> Int {
+  proved require is_subset_of(@rules, start, taken)
+  proved require taken.count_ones() == start.size < @rules.size
+  proved require 0 <= to_skip < finishes(@rules, start, 0).size
+  claim can_draw(@rules, start.size, result, taken)
+  claim finishes(@rules, start + [result], 0).get(to_skip)
+    == finishes(@rules, start, 0)[old to_skip]
+
+  giver = taken.count_ones()
+  spec wanted = finishes(@rules, start, 0)[to_skip]
+  var recipient = 0
+  loop {
+    invariant 0 <= recipient < @rules.size
+    invariant finishes(@rules, start, recipient).get(to_skip) == wanted
+
+    if can_draw(@rules, giver, recipient, taken) {
+      proof adding_grows(@rules.size, taken, recipient)
+      proof ways_count_finishes(@rules, start + [recipient], adding(taken, recipient), 0)
+      run = @ways[adding(taken, recipient)]
+      if to_skip < run { return recipient }
+      to_skip -= run
+    }
+
+    recipient += 1
+  }
+}
+
+// Each legal draw is picked by some number.
+pub proof fn each_legal_draw_has_a_number(draws: Draws, draw: [Int]) {
+  require is_legal(draws.rules, draw)
+  claim any number in 1..draws.count() + 1 { legal_draws(draws.rules)[number - 1] == draw }
+
+  each_legal_draw_is_listed_once(draws.rules, draw)
+}
+
+// No draw is picked by two numbers.
+pub proof fn numbers_pick_different_draws(draws: Draws, first: Int, second: Int) {
+  require 1 <= first < second <= draws.count()
+  claim draws.pick(first) != draws.pick(second)
+
+  each_legal_draw_is_listed_once(draws.rules, draws.pick(first))
+}

@@ -27,3 +27,15 @@ test "the count matches the model's" (sample: Sample) {
   expect draws_of(sample.size, sample.exclusions()).count()
     == model.all_draws(sample.size, sample.exclusions()).size
 }
+
+test "the numbers pick each of the model's draws once, in order" (sample: Sample) {
+  draws = draws_of(sample.size, sample.exclusions())
+  expect List.filled_by(draws.count(), at => draws.pick(at + 1))
+    == model.all_draws(sample.size, sample.exclusions())
+}
+
+test "the first and last of sixteen people's draws" {
+  draws = draws_of(16, [])
+  expect draws.pick(1) == [1, 0, 3, 2, 5, 4, 7, 6, 9, 8, 11, 10, 13, 12, 15, 14]
+  expect draws.pick(draws.count()) == [15, 14, 13, 12, 11, 10, 9, 8, 7, 6, 5, 4, 3, 2, 1, 0]
+}
