@@ -2,7 +2,7 @@
 //
 // Givers draw in order, so a subset of k people stands for the point where the first k givers have
 // drawn them. The ways to finish from there don't depend on who drew whom.
-part proofs/counting
+part tally, proofs/counting, proofs/tallying
 
 import ./exclusions { Rules, is_legal, is_legal_start }
 

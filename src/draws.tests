@@ -39,3 +39,13 @@ test "the first and last of sixteen people's draws" {
   expect draws.pick(1) == [1, 0, 3, 2, 5, 4, 7, 6, 9, 8, 11, 10, 13, 12, 15, 14]
   expect draws.pick(draws.count()) == [15, 14, 13, 12, 11, 10, 9, 8, 7, 6, 5, 4, 3, 2, 1, 0]
 }
+
+test "each pairing's tally matches the model's" (sample: Sample) {
+  tally = draws_of(sample.size, sample.exclusions()).tally()
+  all = model.all_draws(sample.size, sample.exclusions())
+  for giver in 0..sample.size {
+    for recipient in 0..sample.size {
+      expect tally[giver][recipient] == all.count(draw => draw[giver] == recipient)
+    }
+  }
+}
