@@ -4,7 +4,7 @@
 // drawn them. The ways to finish from there don't depend on who drew whom.
 part tally, proofs/counting, proofs/tallying
 
-import ./exclusions { Rules, is_legal, is_legal_start }
+import ./exclusions { Pairing, Rules, is_legal, is_legal_start }
 
 // Every legal draw, in order. This is what the claims measure the code against.
 pub spec fn legal_draws(rules: Rules) -> [List<Int>] { finishes(rules, [], 0) }

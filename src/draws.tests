@@ -49,3 +49,27 @@ test "each pairing's tally matches the model's" (sample: Sample) {
     }
   }
 }
+
+fn barred(giver: Int, recipient: Int) -> Exclusion { :barred(Pairing { giver, recipient }) }
+
+test "a pairing can be forced though its giver and its recipient both have other choices" {
+  // 0 and 1 can only draw 2 and 3, which leaves 4 with just 5.
+  list: List<Exclusion> = [:household([0, 1, 4]), barred(0, 5), barred(1, 5)]
+  expect draws_of(6, list).forced() == [Pairing { giver: 4, recipient: 5 }]
+}
+
+test "nothing is forced when there's no draw" {
+  expect draws_of(2, [barred(0, 1)]).forced().is_empty()
+}
+
+test "the forced pairings are those that all of the model's draws share" (sample: Sample) {
+  all = model.all_draws(sample.size, sample.exclusions())
+  var shared = List<Pairing>()
+  if all.first() is some(first) {
+    for giver, recipient in first {
+      if all.all(draw => draw[giver] == recipient) { shared.push(Pairing { giver, recipient }) }
+    }
+  }
+
+  expect draws_of(sample.size, sample.exclusions()).forced() == shared
+}

@@ -71,3 +71,29 @@ fn Draws.tally_subset(self, taken: Int, edit reaching: List<Int>, edit tally: Gr
     }
   }
 }
+
+// There's a legal draw, and this giver has this recipient in all of them.
+pub spec fn is_forced(rules: Rules, giver: Int, recipient: Int) -> Bool {
+  legal_draws(rules).size > 0 and every draw in legal_draws(rules) { draw.get(giver) == recipient }
+}
+
+// Returns the pairings that anyone who knows the exclusions could work out.
+pub fn Draws.forced(self) -> List<Pairing> {
+  claim every pairing in result { is_forced(@rules, pairing.giver, pairing.recipient) }
+  claim every giver in 0..@rules.size {
+    every recipient in 0..@rules.size {
+      if is_forced(@rules, giver, recipient) { result.has(Pairing { giver, recipient }) }
+    }
+  }
+
+  var forced = List<Pairing>()
+  if @count() == 0 { return forced }
+  tally = @tally()
+  for giver in 0..@rules.size {
+    for recipient in 0..@rules.size {
+      if tally[giver][recipient] == @count() { forced.push(Pairing { giver, recipient }) }
+    }
+  }
+
+  forced
+}
