@@ -1,0 +1,90 @@
+// Finds which exclusions to relax when they leave no draw.
+import ./draws { Draws, legal_draws }
+import ./exclusions { Exclusion, Headcount, Rules }
+
+// Some exclusions to drop, the draws that there would then be, and how many pairings they'd force.
+pub data Remedy { dropped: List<Exclusion>, draw_count: Int, forced_count: Size }
+
+fn rules_without(size: Headcount, list: [Exclusion], dropped: [Exclusion]) -> Rules {
+  Rules.of(size, list.filter(exclusion => not dropped.has(exclusion)))
+}
+
+// Returns none if there's still no draw.
+fn try_dropping(size: Headcount, list: [Exclusion], dropped: [Exclusion]) -> Remedy? {
+  spec count = legal_draws(rules_without(size, list, dropped)).size
+  claim (result is none) == (count == 0)
+  claim if result is some(remedy) { remedy.dropped == dropped and remedy.draw_count == count }
+
+  relaxed = Draws.of(rules_without(size, list, dropped))
+  if relaxed.count() == 0 { return none }
+  Remedy { dropped, draw_count: relaxed.count(), forced_count: relaxed.forced().size }
+}
+
+// How much a family would mind losing an exclusion. Old draws matter least, and households most.
+fn importance(exclusion: Exclusion) -> (Int, Int) {
+  match exclusion {
+    :repeat(year, _) => (0, year)
+    :barred(_) => (1, 0)
+    :household(_) => (2, 0)
+  }
+}
+
+fn Remedy.sacrifice(self) -> (Int, Int) {
+  @dropped.map(importance).max() else panic("a family with no draw has to drop something")
+}
+
+// Allowing just one more pairing forces it, since every new draw has to use it. So it's also worth
+// trying to drop the whole of an earlier year.
+fn whole_years(list: [Exclusion]) -> List<List<Exclusion>> {
+  var years = Map<Int, List<Exclusion>>()
+  for exclusion in list {
+    if exclusion is :repeat(year, _) { years.get_or_insert(year, []).push(exclusion) }
+  }
+
+  years.values().filter(repeats => repeats.size > 1)
+}
+
+// Drops every exclusion, and then puts back each one that still leaves a draw, starting with the
+// most important. All that stay dropped are needed, though some other set may be smaller.
+fn needed_together(size: Headcount, list: [Exclusion]) -> List<Exclusion> {
+  var kept = List<Exclusion>(), dropped = List<Exclusion>()
+  for exclusion in reverse list.sorted_by(importance) {
+    kept.push(exclusion)
+    if Draws.of(Rules.of(size, kept)).count() == 0 {
+      _ = kept.pop()
+      dropped.push(exclusion)
+    }
+  }
+
+  dropped.reversed()
+}
+
+// Returns the ways out for a family that has no draw. Those that force the fewest pairings come
+// first, and then those that give up least.
+pub fn find(size: Headcount, list: [Exclusion]) -> List<Remedy> {
+  // Each remedy works, and allows just as many draws as it says.
+  claim every remedy in result {
+    remedy.draw_count > 0
+      and remedy.draw_count == legal_draws(rules_without(size, list, remedy.dropped)).size
+  }
+
+  // If dropping one exclusion is enough, that's suggested.
+  claim every exclusion in list {
+    if legal_draws(rules_without(size, list, [exclusion])).size > 0 {
+      result.any(remedy => remedy.dropped == [exclusion])
+    }
+  }
+
+  var remedies = List<Remedy>()
+  for exclusion in list {
+    if try_dropping(size, list, [exclusion]) is some(remedy) { remedies.push(remedy) }
+  }
+
+  var groups = whole_years(list)
+  if remedies.is_empty() { groups.push_unique(needed_together(size, list)) }
+  for group in groups {
+    if try_dropping(size, list, group) is some(remedy) { remedies.push(remedy) }
+  }
+
+  remedies.sorted_by(remedy => (remedy.forced_count, remedy.sacrifice()))
+}
