@@ -1,0 +1,73 @@
+// Reads one line of a family's file. README.md describes the lines.
+import unicode
+
+// A year has four digits, since a draw in "26" would be taken for one too old to matter.
+pub type Year = Int where 1000 <= it <= 9999
+
+pub type Entry =
+  | this_year(Year)
+  | remember(draws: Int)
+  | household(names: List<Text>)
+  | people(names: List<Text>)
+  | barred(giver: Text, recipient: Text)
+  | drew(year: Year, giver: Text, recipient: Text)
+
+pub table Mistake | message: Str {
+  unknown_line    | "expected a line that starts with year:, household:, people:, never:, remember: or an earlier year, such as 2026:"
+  bad_year        | "expected a year, such as 2027"
+  bad_memory      | "expected a number of earlier draws, 1 or more"
+  bad_pairing     | "expected a giver and a recipient, as in Ann -> Bob"
+  missing_name    | "a name is missing"
+  bad_name        | "a name can't start with a dot, or have a control character or any of , : / \\ < >"
+}
+
+// Returns none for a line that's blank, or only a comment.
+pub fn parse(line: Str) -> Entry? {
+  (content, _) = line.cut('#')
+  if unicode.trim(content).is_empty() { return none }
+  (label, some(rest)) = content.cut(':') else fail Mistake.unknown_line
+  keyword = unicode.trim(label).lower_ascii()
+  value = unicode.trim(rest)
+  match keyword {
+    "year" => :this_year(parse_year(value) else fail Mistake.bad_year)
+    "remember" => :remember(parse_memory(value))
+    "household" => :household(parse_names(value))
+    "people" => :people(parse_names(value))
+    "never" => {
+      (giver, recipient) = parse_pairing(value)
+      :barred(giver, recipient)
+    }
+    else => {
+      year = parse_year(keyword) else fail Mistake.unknown_line
+      (giver, recipient) = parse_pairing(value)
+      :drew(year, giver, recipient)
+    }
+  }
+}
+
+fn parse_year(text: Str) -> Year? { Year.of(try text.parse_digits(10)) }
+
+fn parse_memory(text: Str) -> Int {
+  if text.to_int() is some(draws) and draws >= 1 { draws } else { fail Mistake.bad_memory }
+}
+
+fn parse_names(text: Str) -> List<Text> { text.split(',').map(name => parse_name(name)) }
+
+fn parse_pairing(text: Str) -> (Text, Text) {
+  (giver, some(recipient)) = text.cut_text("->") else fail Mistake.bad_pairing
+  (parse_name(giver), parse_name(recipient))
+}
+
+// A name has to be safe to print, to name a slip's file, and to read back from a draw's record.
+fn parse_name(text: Str) -> Text {
+  name = unicode.trim(text)
+  if name.is_empty() { fail Mistake.missing_name }
+  if name.starts_with(".") { fail Mistake.bad_name }
+  for char in name.chars {
+    if char.is_unsafe_to_print() or char is ',' | ':' | '/' | '\\' | '<' | '>' {
+      fail Mistake.bad_name
+    }
+  }
+
+  name
+}

@@ -1,0 +1,38 @@
+test "each kind of line" {
+  expect parse("year: 2027") == :this_year(2027)
+  expect parse("remember: 2") == :remember(2)
+  expect parse("household: Ann, Bob") == :household(["Ann", "Bob"])
+  expect parse("people: Zoë, Mary-Jo O'Neil") == :people(["Zoë", "Mary-Jo O'Neil"])
+  expect parse("never: Ann -> Bob") == :barred("Ann", "Bob")
+  expect parse("2026: Ann -> Bob") == :drew(2026, "Ann", "Bob")
+}
+
+test "spaces, comments and a keyword's case don't matter" {
+  expect parse(each("", " \t", "# year: 2027")) is none
+  expect parse("  Never :Ann->Bob\u{a0} # they fell out") == :barred("Ann", "Bob")
+}
+
+test "a line that could be misread is refused" {
+  expect parse(each("Ann, Bob", "houshold: Ann", "26: Ann -> Bob")) fails :unknown_line
+  expect parse(each("year: 27", "year:", "year: 99999999999999999999")) fails :bad_year
+  expect parse(each("remember: 0", "remember: -1", "remember: all")) fails :bad_memory
+  expect parse("never: Ann, Bob") fails :bad_pairing
+  expect parse(each("household:", "people: Ann,", "2026: Ann ->")) fails :missing_name
+  expect parse(
+    each("2026: Ann <-> Bob", "2026: Ann -> Bob -> Cy", "2026: Ann -> Bob, Cy")
+  ) fails :bad_name
+}
+
+test "a name can't reach another folder or the terminal" {
+  expect parse(
+    each("people: a/b", "people: ..", "people: a\\b", "people: a\u{1b}[2J")
+  ) fails :bad_name
+}
+
+test "any name that's accepted reads back from a pairing" (text: Text) {
+  entry = parse("people: {text}") catch _ { return }
+  some(:people(names)) = entry else panic("the line lists people")
+  for name in names {
+    expect parse("2026: {name} -> {name}") == :drew(2026, name, name)
+  }
+}
