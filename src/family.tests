@@ -1,0 +1,83 @@
+fn read(text: Str) -> Family { parse([Source { name: "f", text }]) }
+
+fn refusal(text: Str) -> Text {
+  _ = read(text) catch problem { return problem.message }
+  "accepted"
+}
+
+fn repeat(year: Int, giver: Int, recipient: Int) -> Exclusion {
+  :repeat(year, Pairing { giver, recipient })
+}
+
+const three: Str = "year: 2027\npeople: Ann, Bob, Cy\n"
+
+test "people are numbered as they're listed, and may be named before that" {
+  family = read("never: cy -> ANN\nhousehold: Ann, Bob\npeople: Cy\nyear: 2027")
+  expect family.year == 2027
+  expect family.names == ["Ann", "Bob", "Cy"]
+  expect family.exclusions == [:barred(Pairing { giver: 2, recipient: 0 }), :household([0, 1])]
+}
+
+test "only the latest earlier draw is remembered, wherever it's listed" {
+  family = read("{three}2024: Ann -> Bob\n2026: Bob -> Cy\n2025: Cy -> Ann")
+  expect family.remembered == [2026]
+  expect family.exclusions == [repeat(2026, 1, 2)]
+}
+
+test "remember: counts draws, and not the years that were skipped" {
+  history = "2019: Ann -> Bob\n2025: Bob -> Cy\n2022: Cy -> Ann\n"
+  expect read("{three}{history}").remembered == [2025]
+  expect read("{three}{history}remember: 2").exclusions == [repeat(2025, 1, 2), repeat(2022, 2, 0)]
+  expect read("{three}{history}remember: 9223372036854775807").remembered == [2019, 2022, 2025]
+}
+
+test "a line that's repeated is one exclusion" {
+  expect read("{three}2026: Ann -> Bob\n2026: ann -> bob").exclusions == [repeat(2026, 0, 1)]
+}
+
+test "a stranger in a remembered draw is noted" {
+  family = read("{three}2026: Ann -> Dee\n2026: Dee -> Bobb\n2025: Eve -> Ann")
+  expect family.strangers == ["Dee", "Bobb"]
+  expect family.exclusions.is_empty()
+}
+
+test "an accent matches however it was typed" {
+  expect read("year: 2027\npeople: Zo\u{eb}, Al\n2026: Zoe\u{308} -> Al").exclusions
+    == [repeat(2026, 0, 1)]
+}
+
+test "several files are read as one, even from Windows" {
+  family = parse([
+    Source { name: "a", text: "\u{feff}year: 2027\r\npeople: Ann, Bob\r\n" },
+    Source { name: "b", text: "\u{feff}2026: Bob -> Ann" },
+  ])
+  expect family.exclusions == [repeat(2026, 1, 0)]
+}
+
+test "a mistake is refused, with its line" {
+  expect refusal("{three}\npeople: Dee,") == "f:4: a name is missing"
+  expect refusal("{three}never: Ann -> Dee") == "f:3: Dee isn't on any household: or people: line"
+  expect refusal("{three}household: ANN")
+    == "f:3: ANN is listed twice. If they're two people, give them different names"
+  expect refusal("{three}year: 2028") == "f:3: the year is given twice"
+  expect refusal("{three}remember: 1\nremember: 2") == "f:4: remember: is given twice"
+  expect refusal("{three}2027: Ann -> Bob")
+    == "f:3: a draw in 2027 isn't earlier than this one, which is for 2027"
+  expect refusal("") == "the year of this draw is missing: add a line such as year: 2027"
+}
+
+fn crowd(size: Int) -> Text {
+  "year: 2027\n" + List.filled_by(size, n => "people: P{n}\n").join("")
+}
+
+test "a family has from two to twenty people" {
+  expect refusal(crowd(each(0, 1))) == "a draw needs at least two people"
+  expect refusal(crowd(each(2, 20))) == "accepted"
+  expect refusal(crowd(21)) == "f:22: a draw can have at most 20 people"
+}
+
+test "a damaged file is read or refused, and never crashes" (position: u16, damage: Text) {
+  text = "{three}household: Dee, Eve\nremember: 2\nnever: Ann -> Cy\n2026: Ann -> Bob\n"
+  at = Int(position) % text.size
+  _ = refusal("{text[..at]}{damage}{text[at + 1..]}")
+}
