@@ -1,0 +1,66 @@
+// Words what the organizer is told.
+import ./exclusions { Exclusion, Pairing }
+import ./family { Family }
+import ./remedies { Remedy }
+
+// Joins items as in "Ann, Bob and Cy".
+fn listing(items: [Text]) -> Text {
+  if items.size < 2 { return items.join("") }
+  "{items[..items.size - 1].join(", ")} and {items[items.size - 1]}"
+}
+
+// Says what was understood, so that a missing person or year gets noticed.
+pub fn summary(group: Family, draw_count: Int) -> Text {
+  history = if group.remembered.is_empty() {
+    "No earlier draw was given."
+  } else {
+    "Nobody may repeat a pairing from {listing(group.remembered.map(year => "{year}"))}."
+  }
+
+  count = match draw_count {
+    0 => "There is no legal draw."
+    1 => "There is 1 legal draw."
+    else => "There are {draw_count.with_commas()} legal draws."
+  }
+
+  "{group.size()} people in {group.year}: {listing(group.names)}.\n{history}\n{count}\n"
+}
+
+pub fn stranger_note(name: Str) -> Text {
+  "note: {name} is in an earlier draw but not in the family. If that's a misspelling, a pairing could repeat."
+}
+
+pub fn forced_warning(group: Family, pairing: Pairing) -> Text {
+  giver = group.names[pairing.giver]
+  recipient = group.names[pairing.recipient]
+  "warning: the exclusions force {giver} to give to {recipient}, so that gift can't be secret."
+}
+
+fn arrow(group: Family, pairing: Pairing) -> Text {
+  "{group.names[pairing.giver]} -> {group.names[pairing.recipient]}"
+}
+
+// The edit to the organizer's files that drops this exclusion.
+fn edit_for(group: Family, exclusion: Exclusion) -> Text {
+  match exclusion {
+    :household(members) => "change \"household: {members.map(member => group.names[member]).join(", ")}\" to a people: line"
+    :barred(pairing) => "remove \"never: {arrow(group, pairing)}\""
+    :repeat(year, pairing) => "remove \"{year}: {arrow(group, pairing)}\""
+  }
+}
+
+pub fn advice(group: Family, options: [Remedy]) -> Text {
+  var text = "\nAny one of these options would allow a draw.\n"
+  for index, remedy in options {
+    secrecy = if remedy.forced_count == 0 {
+      "no pairing is forced"
+    } else {
+      "{remedy.forced_count.with_noun("gift")} couldn't be secret"
+    }
+
+    text.add("\nOption {index + 1} allows {remedy.draw_count.with_noun("draw")}, and {secrecy}:\n")
+    for exclusion in remedy.dropped { text.add("  {edit_for(group, exclusion)}\n") }
+  }
+
+  text
+}
