@@ -10,7 +10,8 @@ import ./report
 
 // Counts the legal draws for a family's gift exchange, and picks one evenly.
 type Command =
-  | check(files: Files)  // count the legal draws, or say which exclusion to relax
+  | check(files: Files)    // count the legal draws, or say which exclusion to relax
+  | chances(files: Files)  // also print each pairing's exact chance
 
 type Files = List<cli.File> where it.size > 0
 
@@ -74,6 +75,10 @@ fn survey(group: Family) -> Draws {
 fn run(command: Command) {
   match command {
     :check(files) => _ = survey(read_family(files))
+    :chances(files) => {
+      group = read_family(files)
+      print(report.chances(group, survey(group)))
+    }
   }
 }
 

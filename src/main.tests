@@ -74,3 +74,32 @@ test "wrong input exits with 2" with scenarios {
     expect run_command("--help").stdout.contains("usage")
   })
 }
+
+test "chances lists every pairing, even one that's allowed but in no draw" with scenarios {
+  with_tool(() => {
+    write_file("history", "2026: Ann -> Cy\n")
+    outcome = run_command("chances couples history")
+    expect outcome.exit_code == 0
+    expect outcome.stderr.count("warning:") == 2
+    expect outcome.stdout == """
+      4 people in 2027: Ann, Bob, Cy and Dee.
+      Nobody may repeat a pairing from 2026.
+      There are 2 legal draws.
+
+      Giver  Recipient  Chance   About
+      Ann    Bob             0    0.0%  excluded
+      Ann    Cy              0    0.0%  excluded
+      Ann    Dee             1  100.0%  forced
+      Bob    Ann             0    0.0%  excluded
+      Bob    Cy              1  100.0%  forced
+      Bob    Dee             0    0.0%
+      Cy     Ann           1/2   50.0%
+      Cy     Bob           1/2   50.0%
+      Cy     Dee             0    0.0%  excluded
+      Dee    Ann           1/2   50.0%
+      Dee    Bob           1/2   50.0%
+      Dee    Cy              0    0.0%  excluded
+
+      """
+  })
+}

@@ -30,3 +30,6 @@ expect_text out 'There are 895,014,631,192,902,121 legal draws.'
 
 expect_exit 2 "$PROGRAM" check missing
 expect_text err 'no such file or folder'
+
+expect_exit 0 "$PROGRAM" chances largest
+[ "$(grep -c ' 1/19 ' out)" = 380 ]
