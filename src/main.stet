@@ -1,21 +1,30 @@
 // The command itself: it reads the files, and prints or saves what the other modules work out.
 import cli
+import file_trees
 import io
 import system
 import ./draws { Draws }
 import ./exclusions { Pairing }
 import ./family { Family, Source }
+import ./papers { Paper }
 import ./remedies
 import ./report
 
 // Counts the legal draws for a family's gift exchange, and picks one evenly.
 type Command =
-  | check(files: Files)    // count the legal draws, or say which exclusion to relax
-  | chances(files: Files)  // also print each pairing's exact chance
+  | check(files: Files)              // count the legal draws, or say which exclusion to relax
+  | chances(files: Files)            // also print each pairing's exact chance
+  | draw(files: Files, DrawOptions)  // pick a draw, and write a private slip for each giver
 
 type Files = List<cli.File> where it.size > 0
 
+data DrawOptions {
+  out: cli.File,  // a new folder for the slips and the record
+  number: Int?,   // write the draw with this number, in place of a random one
+}
+
 Command is cli.Cli
+DrawOptions is cli.Cli { out as "-o --out FOLDER", number as "--number N" }
 
 // The ways that a run can fail. A text is the message for the user.
 type Failure = no_draw | bad_input(Text) | write_failed(Text)
@@ -72,6 +81,51 @@ fn survey(group: Family) -> Draws {
   legal
 }
 
+fn choose_number(asked: Int?, count: Int) -> Int {
+  require count > 0
+  claim if succeeds { 1 <= result <= count }
+  claim if succeeds and asked is some(number) { result == number }
+
+  // Otherwise it's one even choice among all the numbers.
+  claim if asked is none {
+    succeeds
+      and Random.below.calls.size == 1
+      and any Random.below(n) returned r { n == count and result == r + 1 }
+  }
+
+  number = asked else return Random.below(count) + 1
+  if not 1 <= number <= count {
+    fail Failure.bad_input("--number has to be from 1 to {count}")
+  }
+
+  number
+}
+
+// The folder is private to the user, appears whole or not at all, and never replaces anything.
+fn save(out: cli.File, files: [Paper]) {
+  options = system.TreeOptions { max_total_bytes: files.sum(paper => paper.text.size), mode: 0o600 }
+  file_trees.save_tree_with(out.path(), options, (edit tree) => {
+    for paper in files { tree.add_file(paper.path, fill: add => add(paper.text)) }
+  }) catch e {
+    if e.code == "exists" {
+      fail Failure.write_failed("{out.text()} already exists, and a draw is never written over")
+    }
+
+    fail Failure.write_failed("couldn't save the draw: {e.operator_message()}")
+  }
+}
+
+fn draw_names(group: Family, options: DrawOptions) {
+  // Slips are made only of a legal draw, and saved only once the warnings have been given.
+  claim before papers.for_draw(_, draw, _, _) { exclusions.is_legal(group.rules(), draw) }
+  claim before save(_, files) { survey returned _ and papers.for_draw returned files }
+
+  legal = survey(group)
+  number = choose_number(options.number, legal.count())
+  save(options.out, papers.for_draw(group, legal.pick(number), number, legal.count()))
+  print(report.handout(group, options.out.text().trim_suffix("/")))
+}
+
 fn run(command: Command) {
   match command {
     :check(files) => _ = survey(read_family(files))
@@ -79,6 +133,7 @@ fn run(command: Command) {
       group = read_family(files)
       print(report.chances(group, survey(group)))
     }
+    :draw(files, options) => draw_names(read_family(files), options)
   }
 }
 

@@ -1,5 +1,7 @@
 // These tests run the real main on a simulated machine.
-import server/scenarios { CommandResult, run_command, write_file }
+import server/scenarios {
+  CommandResult, check_all_or_nothing, check_concurrent, read_file, run_command, write_file,
+}
 
 const couples: Str = "year: 2027\nhousehold: Ann, Bob\nhousehold: Cy, Dee\n"
 
@@ -102,4 +104,96 @@ test "chances lists every pairing, even one that's allowed but in no draw" with 
 
       """
   })
+}
+
+const third_record: Str = """
+  # This file gives away the whole draw. Keep it unread, and pass it in next year.
+  # Draw number 3 of 4
+  2027: Ann -> Dee
+  2027: Bob -> Cy
+  2027: Cy -> Ann
+  2027: Dee -> Bob
+
+  """
+
+test "draw writes the slips and the record, and prints no secret" with scenarios {
+  with_tool(() => {
+    expect run_command("draw couples --out xmas --number 3") == CommandResult {
+      stdout: """
+        {couples_summary}
+        Wrote 4 slips in xmas/slips. Pass each one on unread.
+        Keep xmas/record.txt unread too, and add it to the files next year.
+
+        """,
+    }
+
+    expect read_file("xmas/record.txt") == third_record
+    for (giver, recipient) in [("Ann", "Dee"), ("Bob", "Cy"), ("Cy", "Ann"), ("Dee", "Bob")] {
+      slip = read_file("xmas/slips/{giver}.txt") else panic("{giver} has no slip")
+      expect slip.contains("{giver}, you are giving a present to {recipient}.")
+    }
+  })
+}
+
+test "a random number is one choice among all of them" {
+  Random.below.answer_next(0)
+  expect choose_number(none, 44) == 1
+  Random.below.answer_next(43)
+  expect choose_number(none, 44) == 44
+  expect Random.below.calls.map(call => call.args.n) == [44, 44]
+}
+
+test "next year's draw avoids this year's, and warns of what that forces" with scenarios {
+  with_tool(() => {
+    expect run_command("draw couples --out first --number 3").exit_code == 0
+    write_file("couples", couples.replace("2027", "2028"))
+    outcome = run_command("draw couples first/record.txt --out second")
+    expect outcome.exit_code == 0
+    expect outcome.stderr.count("warning:") == 4
+    expect (read_file("second/record.txt") else "").ends_with(
+      "2028: Ann -> Cy\n2028: Bob -> Dee\n2028: Cy -> Bob\n2028: Dee -> Ann\n"
+    )
+  })
+}
+
+test "nothing is written for a wrong number, or if there's no draw" with scenarios {
+  with_tool(() => {
+    for number in [-1, 0, 5] {
+      expect run_command("draw couples --out xmas --number {number}") == CommandResult {
+        exit_code: 2,
+        stdout: couples_summary,
+        stderr: "giftdraw: --number has to be from 1 to 4\n",
+      }
+    }
+
+    write_file("more", "never: Ann -> Dee\nnever: Ann -> Cy\n")
+    expect run_command("draw couples more --out xmas").exit_code == 1
+    expect read_file("xmas/record.txt") is none
+  })
+}
+
+test "a draw is never written over" with scenarios {
+  with_tool(() => {
+    expect run_command("draw couples --out xmas --number 3").exit_code == 0
+    expect run_command("draw couples --out xmas --number 1") == CommandResult {
+      exit_code: 3,
+      stdout: couples_summary,
+      stderr: "giftdraw: xmas already exists, and a draw is never written over\n",
+    }
+
+    expect read_file("xmas/record.txt") == third_record
+  })
+}
+
+test "two draws at once never mix their slips" with scenarios {
+  with_tool(
+    () => check_concurrent(
+      "draw couples --out xmas --number 1",
+      "draw couples --out xmas --number 3",
+    )
+  )
+}
+
+test "whatever fails, all of the draw is saved or none of it" with scenarios {
+  with_tool(() => check_all_or_nothing("draw couples --out xmas --number 3"))
 }

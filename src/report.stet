@@ -110,3 +110,13 @@ pub fn chances(group: Family, legal: Draws) -> Text {
 
   "\n" + unicode.format_table(rows, [:left, :left, :right, :right])
 }
+
+// This leaves out the draw's number, which would give the whole draw away.
+pub fn handout(group: Family, folder: Str) -> Text {
+  """
+
+    Wrote {group.size()} slips in {folder}/slips. Pass each one on unread.
+    Keep {folder}/record.txt unread too, and add it to the files next year.
+
+    """
+}

@@ -33,3 +33,20 @@ expect_text err 'no such file or folder'
 
 expect_exit 0 "$PROGRAM" chances largest
 [ "$(grep -c ' 1/19 ' out)" = 380 ]
+
+# Everyone gives once and receives once, and only the organizer can open the files.
+umask 000
+expect_exit 0 "$PROGRAM" draw largest --out xmas
+[ "$(ls xmas/slips | wc -l)" -eq 20 ]
+[ "$(cat xmas/slips/* | grep -o 'present to P[0-9]*' | sort -u | wc -l)" -eq 20 ]
+[ -z "$(find xmas ! -perm 600 ! -perm 700)" ]
+
+# The number in the record gives the same draw again.
+number=$(sed -n 's/^# Draw number \([0-9]*\) of.*/\1/p' xmas/record.txt)
+expect_exit 0 "$PROGRAM" draw largest --out again --number "$number"
+diff -r xmas again
+
+# A fair command misses one of these two draws in 60 tries less than once in 10^17 runs.
+crowd 3 > three
+for try in $(seq 60); do expect_exit 0 "$PROGRAM" draw three --out "try$try"; done
+[ "$(cat try*/record.txt | grep 'Draw number' | sort -u | wc -l)" -eq 2 ]
