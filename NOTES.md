@@ -5,8 +5,8 @@
 - **Is a secret given away if someone can work it out from their own slip?** With three people, each
   slip settles the whole draw. The spec speaks only of pairings that the exclusions force, so only
   those get a warning.
-- **What is "last year" if the family skipped a year?** It's the latest earlier draw that was
-  supplied, however old, since that's the one that people remember.
+- **What is "last year" if the family skipped a year?** It goes by the calendar, so an older draw
+  may repeat unless `remember:` reaches back to it. The summary says so whenever that happens.
 - **How many is "about sixteen"?** Up to 20 are accepted. That's the most whose draws can always be
   numbered in 64 bits.
 

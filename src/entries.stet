@@ -6,7 +6,7 @@ pub type Year = Int where 1000 <= it <= 9999
 
 pub type Entry =
   | this_year(Year)
-  | remember(draws: Int)
+  | remember(years: Int)
   | household(names: List<Text>)
   | people(names: List<Text>)
   | barred(giver: Text, recipient: Text)
@@ -15,7 +15,7 @@ pub type Entry =
 pub table Mistake | message: Str {
   unknown_line    | "expected a line that starts with year:, household:, people:, never:, remember: or an earlier year, such as 2026:"
   bad_year        | "expected a year, such as 2027"
-  bad_memory      | "expected a number of earlier draws, 1 or more"
+  bad_memory      | "expected a number of years, 1 or more"
   bad_pairing     | "expected a giver and a recipient, as in Ann -> Bob"
   missing_name    | "a name is missing"
   bad_name        | "a name can't start with a dot, or have a control character or any of , : / \\ < >"
@@ -48,7 +48,7 @@ pub fn parse(line: Str) -> Entry? {
 fn parse_year(text: Str) -> Year? { Year.of(try text.parse_digits(10)) }
 
 fn parse_memory(text: Str) -> Int {
-  if text.to_int() is some(draws) and draws >= 1 { draws } else { fail Mistake.bad_memory }
+  if text.to_int() is some(years) and years >= 1 { years } else { fail Mistake.bad_memory }
 }
 
 fn parse_names(text: Str) -> List<Text> { text.split(',').map(name => parse_name(name)) }

@@ -12,7 +12,9 @@ pub data Family {
   exclusions: List<Exclusion>,
   // The years of the earlier draws that may not be repeated, oldest first.
   remembered: List<Year>,
-  // The names in those draws that aren't in the family. They've left, or they're misspelled.
+  // The years of the draws that were given, but are too old to count.
+  forgotten: List<Year>,
+  // The names in the remembered draws that aren't in the family: they've left or are misspelled.
   strangers: List<Text>,
 } where 2 <= names.size <= max_people
 
@@ -30,7 +32,14 @@ pub fn parse(sources: [Source]) -> Family {
   lines = parse_lines(sources)
   year = this_year(lines)
   roster = Roster.of(lines)
-  remembered = remembered_years(lines, year)
+
+  // This goes by the calendar. If it took the latest draws, removing one as the advice says would
+  // bring an older one into force.
+  memory = years_to_remember(lines)
+  history = earlier_years(lines, year)
+  remembered = history.filter(earlier => year - earlier <= memory)
+  forgotten = history.filter(earlier => not remembered.has(earlier))
+
   var list = List<Exclusion>(), strangers = List<Text>()
   for line in lines {
     match line.entry {
@@ -53,7 +62,7 @@ pub fn parse(sources: [Source]) -> Family {
     }
   }
 
-  Family { year, names: roster.names, exclusions: list, remembered, strangers }
+  Family { year, names: roster.names, exclusions: list, remembered, forgotten, strangers }
 }
 
 fn parse_lines(sources: [Source]) -> List<Line> {
@@ -84,18 +93,18 @@ fn this_year(lines: [Line]) -> Year {
     else fail Problem { message: "the year of this draw is missing: add a line such as year: 2027" }
 }
 
-fn draws_to_remember(lines: [Line]) -> Int {
+fn years_to_remember(lines: [Line]) -> Int {
   var found: Int? = none
   for line in lines {
-    :remember(draws) = line.entry else continue
+    :remember(years) = line.entry else continue
     if found is not none { fail line.problem("remember: is given twice") }
-    found = draws
+    found = years
   }
 
   found else 1
 }
 
-fn remembered_years(lines: [Line], year: Year) -> List<Year> {
+fn earlier_years(lines: [Line], year: Year) -> List<Year> {
   var years = Set<Year>()
   for line in lines {
     :drew(earlier, _, _) = line.entry else continue
@@ -106,7 +115,7 @@ fn remembered_years(lines: [Line], year: Year) -> List<Year> {
     years.add(earlier)
   }
 
-  years.keys().sorted().last_items(draws_to_remember(lines))
+  years.keys().sorted()
 }
 
 // The people in order, and their positions by `unicode.name_key`.

@@ -18,16 +18,18 @@ test "people are numbered as they're listed, and may be named before that" {
   expect family.exclusions == [:barred(Pairing { giver: 2, recipient: 0 }), :household([0, 1])]
 }
 
-test "only the latest earlier draw is remembered, wherever it's listed" {
+test "only last year's draw is remembered, wherever it's listed" {
   family = read("{three}2024: Ann -> Bob\n2026: Bob -> Cy\n2025: Cy -> Ann")
   expect family.remembered == [2026]
+  expect family.forgotten == [2024, 2025]
   expect family.exclusions == [repeat(2026, 1, 2)]
 }
 
-test "remember: counts draws, and not the years that were skipped" {
+test "remember: counts years, even those that had no draw" {
   history = "2019: Ann -> Bob\n2025: Bob -> Cy\n2022: Cy -> Ann\n"
-  expect read("{three}{history}").remembered == [2025]
-  expect read("{three}{history}remember: 2").exclusions == [repeat(2025, 1, 2), repeat(2022, 2, 0)]
+  expect read("{three}{history}").remembered.is_empty()
+  expect read("{three}{history}remember: 4").remembered == [2025]
+  expect read("{three}{history}remember: 5").exclusions == [repeat(2025, 1, 2), repeat(2022, 2, 0)]
   expect read("{three}{history}remember: 9223372036854775807").remembered == [2019, 2022, 2025]
 }
 

@@ -5,8 +5,7 @@ import server/scenarios {
 
 const couples: Str = "year: 2027\nhousehold: Ann, Bob\nhousehold: Cy, Dee\n"
 
-const couples_summary: Str =
-  "4 people in 2027: Ann, Bob, Cy and Dee.\nNo earlier draw was given.\nThere are 4 legal draws.\n"
+const couples_summary: Str = "4 people in 2027: Ann, Bob, Cy and Dee.\nNo draw from last year was given.\nThere are 4 legal draws.\n"
 
 // Runs a test's commands on a machine that starts with the file `couples`.
 fn with_tool(scene: fn()) {

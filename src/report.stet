@@ -1,6 +1,7 @@
 // Words what the organizer is told.
 import unicode
 import ./draws { Draws }
+import ./entries { Year }
 import ./exclusions { Exclusion, Pairing }
 import ./family { Family }
 import ./remedies { Remedy }
@@ -11,21 +12,34 @@ fn listing(items: [Text]) -> Text {
   "{items[..items.size - 1].join(", ")} and {items[items.size - 1]}"
 }
 
-// Says what was understood, so that a missing person or year gets noticed.
-pub fn summary(group: Family, draw_count: Int) -> Text {
-  history = if group.remembered.is_empty() {
-    "No earlier draw was given."
-  } else {
-    "Nobody may repeat a pairing from {listing(group.remembered.map(year => "{year}"))}."
+fn years(list: [Year]) -> Text { listing(list.map(year => "{year}")) }
+
+fn history(group: Family) -> Text {
+  var text = ""
+  if not group.remembered.any(year => year == group.year - 1) {
+    text.add("No draw from last year was given.\n")
   }
 
+  if not group.remembered.is_empty() {
+    text.add("Nobody may repeat a pairing from {years(group.remembered)}.\n")
+  }
+
+  if not group.forgotten.is_empty() {
+    text.add("Pairings from {years(group.forgotten)} are old enough to repeat.\n")
+  }
+
+  text
+}
+
+// Says what was understood, so that a missing person or year gets noticed.
+pub fn summary(group: Family, draw_count: Int) -> Text {
   count = match draw_count {
     0 => "There is no legal draw."
     1 => "There is 1 legal draw."
     else => "There are {draw_count.with_commas()} legal draws."
   }
 
-  "{group.size()} people in {group.year}: {listing(group.names)}.\n{history}\n{count}\n"
+  "{group.size()} people in {group.year}: {listing(group.names)}.\n{history(group)}{count}\n"
 }
 
 pub fn stranger_note(name: Str) -> Text {
