@@ -116,6 +116,14 @@ fn save(out: cli.File, files: [Paper]) {
 }
 
 fn draw_names(group: Family, options: DrawOptions) {
+  // One number is chosen from among all the legal draws, and the slips are for that number's draw.
+  spec all = draws.legal_draws(group.rules())
+  claim choose_number.calls.size <= 1
+  claim before choose_number(_, count) { count == all.size }
+  claim before papers.for_draw(_, draw, number, _) {
+    any choose_number(_, _) returned chosen { chosen == number and all.get(chosen - 1) == draw }
+  }
+
   // Slips are made only of a legal draw, and saved only once the warnings have been given.
   claim before papers.for_draw(_, draw, _, _) { exclusions.is_legal(group.rules(), draw) }
   claim before save(_, files) { survey returned _ and papers.for_draw returned files }
