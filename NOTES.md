@@ -19,3 +19,20 @@
 6. "No draw exists" is said only when it's true, and relaxing what's suggested does allow a draw.
 7. A slip tells only its own giver's secret, and a draw that's been written is never replaced or left
    half written.
+
+## Other rules that a user would notice
+- Two people may draw each other.
+- Draws are numbered from 1, in dictionary order of their recipients, with people in the order that
+  they're listed. So reordering the people renumbers the draws.
+- A person is listed once, so that two people who share a name aren't taken for one. Someone who has
+  two homes needs `never:` lines for the second.
+- A name can't start with a dot, or have a control character or any of `# , : / \ < >`.
+- An unknown name in a `never:` line is an error. In a remembered draw it only gets a note, since that
+  person may have left.
+- A year has four digits, and a draw that's supplied has to be from before this one's.
+- Advice offers each exclusion that's enough alone, and each remembered year that's enough as a whole.
+  If no one exclusion is enough, it also offers a set. It would rather give up older draws than newer
+  ones, then `never:` lines, and households last.
+- `draw` refuses a folder that exists, even an empty one, and doesn't make the folders above it. It
+  never prints the draw's number.
+- A percentage is shown as 0.0% or 100.0% only if that's exact.
