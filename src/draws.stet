@@ -57,7 +57,7 @@ pub fn Draws.of(rules: Rules) -> Draws {
 
   var ways = List.filled(1 << rules.size, 0)
   for taken in reverse 0..1 << rules.size {
-    invariant ways.size == 1 << rules.size
+    // Adding a person makes a larger number, so the entries that this one needs are filled in.
     invariant every done in taken..ways.size {
       ways[done] == ways_to_finish(rules, done.count_ones(), done, 0)
     }
@@ -111,7 +111,6 @@ pub fn Draws.pick(self, number: Int) -> List<Int> {
   var draw = List<Int>(), taken = 0, to_skip = number - 1
   for giver in 0..@rules.size {
     invariant draw.size == giver and taken.count_ones() == giver
-    invariant is_subset_of(@rules, draw, taken)
     invariant finishes(@rules, draw, 0).get(to_skip) == legal_draws(@rules)[number - 1]
 
     recipient = @next_recipient(proof_only(draw), taken, edit to_skip)

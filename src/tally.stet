@@ -24,7 +24,6 @@ pub fn Draws.tally(self) -> Grid {
   reaching[0] = 1
   proof all_pending_at_first(@rules, reaching)
   for taken in 0..@ways.size {
-    invariant reaching.size == @ways.size
     invariant every g in 0..@rules.size {
       every r in 0..@rules.size {
         tally[g][r] + pending(@rules, reaching, taken, g, r) == draws_with(@rules, g, r)
@@ -52,7 +51,6 @@ fn Draws.tally_subset(self, taken: Int, edit reaching: List<Int>, edit tally: Gr
   giver = taken.count_ones()
   arrivals = reaching[taken]
   for recipient in 0..@rules.size {
-    invariant reaching.size == @ways.size
     invariant every g in 0..@rules.size {
       every r in 0..@rules.size {
         tally[g][r]

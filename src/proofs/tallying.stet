@@ -137,6 +137,4 @@ proof fn choice_moves_pending(
     adding_grows(rules.size, taken, recipient)
     pending_grows(rules, reaching, taken + 1, next, arrivals, g, r)
   }
-
-  adding_grows(rules.size, taken, recipient)
 }
