@@ -4,7 +4,7 @@ import file_trees
 import io
 import system
 import ./draws { Draws }
-import ./exclusions { Pairing }
+import ./exclusions { Pairing, Rules }
 import ./family { Family, Source }
 import ./papers { Paper }
 import ./remedies
@@ -125,7 +125,10 @@ fn draw_names(group: Family, options: DrawOptions) {
   }
 
   // Slips are made only of a legal draw, and saved only once the warnings have been given.
-  claim before papers.for_draw(_, draw, _, _) { exclusions.is_legal(group.rules(), draw) }
+  claim before papers.for_draw(_, draw, _, _) {
+    exclusions.is_legal(Rules.of(group.names.size, group.exclusions), draw)
+  }
+
   claim before save(_, files) { survey returned _ and papers.for_draw returned files }
 
   legal = survey(group)

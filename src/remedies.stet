@@ -6,6 +6,16 @@ import ./exclusions { Exclusion, Headcount, Rules }
 pub data Remedy { dropped: List<Exclusion>, draw_count: Int, forced_count: Size }
 
 fn rules_without(size: Headcount, list: [Exclusion], dropped: [Exclusion]) -> Rules {
+  // A pairing is allowed exactly when all that excludes it has been dropped.
+  claim result.size == size
+  claim every giver in 0..size {
+    every recipient in 0..size {
+      result.allows(giver, recipient)
+        == (giver != recipient
+          and list.all(each => dropped.has(each) or not each.forbids(giver, recipient)))
+    }
+  }
+
   Rules.of(size, list.filter(exclusion => not dropped.has(exclusion)))
 }
 
