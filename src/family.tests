@@ -1,3 +1,5 @@
+import ./organizer { FamilySize }
+
 fn read(text: Str) -> Family { parse([Source { name: "f", text }]) }
 
 fn refusal(text: Str) -> Text {
@@ -54,6 +56,14 @@ test "several files are read as one, even from Windows" {
     Source { name: "b", text: "\u{feff}2026: Bob -> Ann" },
   ])
   expect family.exclusions == [repeat(2026, 1, 0)]
+}
+
+test "the files are read as just the family that the organizer meant" (
+  seed: u32,
+  size: FamilySize,
+) {
+  typed = organizer.make_up(seed, size, max_pairings: 3 * size)
+  expect parse(typed.sources) == typed.meant
 }
 
 test "a mistake is refused, with its line" {

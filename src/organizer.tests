@@ -1,0 +1,152 @@
+// Makes up a family, and types it into files as an untidy organizer might. What the files mean is
+// decided first, so none of it comes from the code that reads them.
+import random { Rng }
+import ./entries { Year }
+import ./exclusions { Exclusion, Pairing }
+import ./family { Family, Source }
+
+pub type FamilySize = Int where 2 <= it <= 20
+
+pub data Typed { sources: List<Source>, meant: Family }
+
+// A person's name as it's listed, and another way to type it.
+data Name { listed: Text, variant: Text }
+
+// A person past the family's size is a stranger.
+type Fact =
+  | year(Int)
+  | remember(Int)
+  | household(List<Int>)
+  | people(List<Int>)
+  | barred(Pairing)
+  | drew(Year, Pairing)
+
+// There are at most `max_pairings` lines that are a never: or from an earlier draw.
+pub fn make_up(seed: u32, size: FamilySize, max_pairings: Int) -> Typed {
+  var rng = random.new(seed)
+  names = cast(edit rng, size)
+  year: Year = 2020 + rng.below(20)
+  memory = 1 + rng.below(3)
+
+  var facts = homes(edit rng, size), others: List<Fact> = [:year(year)]
+  if memory > 1 or rng.below(2) == 0 { others.push(:remember(memory)) }
+  for _ in 0..rng.below(max_pairings + 1) {
+    others.push(
+      if rng.below(3) == 0 {
+        :barred(any_pairing(edit rng, size))
+      } else {
+        :drew(year - 1 - rng.below(memory + 1), any_pairing(edit rng, size + 1))
+      }
+    )
+  }
+
+  for fact in others { facts.insert(rng.below(facts.size + 1), fact) }
+
+  var sources: List<Source> = [Source { name: "file0", text: "" }]
+  for fact in facts {
+    if rng.below(8) == 0 {
+      sources.push(Source { name: "file{sources.size}", text: "" })
+    }
+
+    sources[sources.size - 1].text.add(line_for(edit rng, fact, names, size))
+  }
+
+  Typed { sources, meant: meaning(facts, names, size, year, memory) }
+}
+
+// Returns the names of the family and of one stranger.
+fn cast(edit rng: Rng, size: Int) -> List<Name> {
+  var names: List<Name> = [
+    Name { listed: "Ann", variant: "ANN" },
+    Name { listed: "Anna", variant: "anna" },
+    Name { listed: "Zo\u{eb}", variant: "ZOE\u{308}" },
+    Name { listed: "Zoe", variant: "zoe" },
+    Name { listed: "Mary-Jo O'Neil", variant: "mary-jo o'neil" },
+    Name { listed: "李雷", variant: "李雷" },
+    Name { listed: "Never-", variant: "never-" },
+  ]
+  for number in names.size..=size {
+    names.push(Name { listed: "P{number}", variant: "p{number}" })
+  }
+
+  rng.shuffle(edit names)
+  names
+}
+
+fn homes(edit rng: Rng, size: Int) -> List<Fact> {
+  var facts = List<Fact>(), first = 0
+  while first < size {
+    members = List.filled_by(min(1 + rng.below(size / 2 + 1), size - first), at => first + at)
+    first += members.size
+    facts.push(if rng.below(2) == 0 { :household(members) } else { :people(members) })
+  }
+
+  facts
+}
+
+fn any_pairing(edit rng: Rng, size: Int) -> Pairing {
+  Pairing { giver: rng.below(size), recipient: rng.below(size) }
+}
+
+fn one_of(edit rng: Rng, choices: [Text]) -> Text { choices[rng.below(choices.size)] }
+
+fn line_for(edit rng: Rng, fact: Fact, names: [Name], size: Int) -> Text {
+  gap = one_of(edit rng, ["", " ", " \t", "\u{a0}"])
+  label = match fact {
+    :year(_) => one_of(edit rng, ["year", "Year"])
+    :remember(_) => one_of(edit rng, ["remember", "Remember"])
+    :household(_) => one_of(edit rng, ["household", "HOUSEHOLD"])
+    :people(_) => one_of(edit rng, ["people", "People"])
+    :barred(_) => one_of(edit rng, ["never", "NEVER"])
+    :drew(year, _) => "{year}"
+  }
+
+  value = match fact {
+    :year(number) | :remember(number) => "{number}"
+    :household(members) | :people(members) =>
+      members.map(member => names[member].listed).join("{gap},{gap}")
+    :barred(pairing) | :drew(_, pairing) => [pairing.giver, pairing.recipient]
+      .map(person => {
+        if person < size and rng.below(2) == 0 {
+          names[person].variant
+        } else {
+          names[person].listed
+        }
+      })
+      .join("{gap}->{gap}")
+  }
+
+  decoy = "# never: {names[0].listed} -> {names[1].listed}"
+  ending = one_of(edit rng, ["\n", "\r\n", "\n\n", "{decoy}\n", "\n{decoy}\r\n"])
+  "{gap}{label}{gap}:{gap}{value}{gap}{ending}"
+}
+
+fn meaning(facts: [Fact], names: [Name], size: Int, year: Year, memory: Int) -> Family {
+  var list = List<Exclusion>(), strangers = List<Text>()
+  var remembered = List<Year>(), forgotten = List<Year>()
+  for fact in facts {
+    match fact {
+      :household(members) => list.push(:household(members))
+      :barred(pairing) => list.push_unique(:barred(pairing))
+      :drew(earlier, _) if earlier + memory < year => forgotten.push_unique(earlier)
+      :drew(earlier, pairing) => {
+        remembered.push_unique(earlier)
+        if pairing.giver == size or pairing.recipient == size {
+          strangers = [names[size].listed]
+        } else {
+          list.push_unique(:repeat(earlier, pairing))
+        }
+      }
+      :year(_) | :remember(_) | :people(_) => {}
+    }
+  }
+
+  Family {
+    year,
+    names: names[..size].map(name => name.listed),
+    exclusions: list,
+    remembered: remembered.sorted(),
+    forgotten: forgotten.sorted(),
+    strangers,
+  }
+}
