@@ -17,12 +17,16 @@ pub table Mistake | message: Str {
   bad_year        | "expected a year, such as 2027"
   bad_memory      | "expected a number of years, 1 or more"
   bad_pairing     | "expected a giver and a recipient, as in Ann -> Bob"
+  odd_line_break  | "there's an unusual line break here. Save the file with Unix or Windows line endings"
   missing_name    | "a name is missing"
   bad_name        | "a name can't start with a dot, or have a control character or any of , : / \\ < >"
 }
 
 // Returns none for a line that's blank, or only a comment.
 pub fn parse(line: Str) -> Entry? {
+  // What an editor shows as the next line would otherwise be lost in this one's comment.
+  if unicode.trim(line).chars.any(is_line_break) { fail Mistake.odd_line_break }
+
   (content, _) = line.cut('#')
   if unicode.trim(content).is_empty() { return none }
   (label, some(rest)) = content.cut(':') else fail Mistake.unknown_line
@@ -44,6 +48,8 @@ pub fn parse(line: Str) -> Entry? {
     }
   }
 }
+
+fn is_line_break(char: Char) -> Bool { char is '\r' | '\u{85}' | '\u{2028}' | '\u{2029}' }
 
 fn parse_year(text: Str) -> Year? { Year.of(try text.parse_digits(10)) }
 

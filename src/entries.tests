@@ -23,6 +23,12 @@ test "a line that could be misread is refused" {
   ) fails :bad_name
 }
 
+test "a comment can't swallow an exclusion that an editor shows on the next line" {
+  line_break = each("\r", "\u{85}", "\u{2028}", "\u{2029}")
+  expect parse("# They fell out.{line_break}never: Ann -> Bob") fails :odd_line_break
+  expect parse("never: Ann -> Bob # They fell out.{line_break}") == :barred("Ann", "Bob")
+}
+
 test "a name can't reach another folder or the terminal" {
   expect parse(
     each("people: a/b", "people: ..", "people: a\\b", "people: a\u{1b}[2J")
