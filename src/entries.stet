@@ -4,9 +4,12 @@ import unicode
 // A year has four digits, since a draw in "26" would be taken for one too old to matter.
 pub type Year = Int where 1000 <= it <= 9999
 
+// How many years back a pairing may not be repeated from. Last year always counts.
+pub type Memory = Int where it >= 1
+
 pub type Entry =
   | this_year(Year)
-  | remember(years: Int)
+  | remember(years: Memory)
   | household(names: List<Text>)
   | people(names: List<Text>)
   | barred(giver: Text, recipient: Text)
@@ -53,7 +56,7 @@ fn is_line_break(char: Char) -> Bool { char is '\r' | '\u{85}' | '\u{2028}' | '\
 
 fn parse_year(text: Str) -> Year? { Year.of(try text.parse_digits(10)) }
 
-fn parse_memory(text: Str) -> Int {
+fn parse_memory(text: Str) -> Memory {
   if text.to_int() is some(years) and years >= 1 { years } else { fail Mistake.bad_memory }
 }
 

@@ -1,6 +1,8 @@
 // Turns the organizer's files into a family: its people, and the exclusions that apply this year.
+part meaning, proofs/reading
+
 import unicode
-import ./entries { Entry, Year }
+import ./entries { Entry, Memory, Year }
 import ./exclusions { Exclusion, Headcount, Pairing, Rules, max_people }
 
 pub data Source { name: Text, text: Text }
@@ -29,6 +31,10 @@ fn Line.problem(self, message: Str) -> Problem { Problem { message: "{@place}: {
 
 // The files are read as if they were one, and only the order of the people matters.
 pub fn parse(sources: [Source]) -> Family {
+  claim if succeeds {
+    parse_lines(sources) returns lines and is_described_by(result, lines)
+  }
+
   lines = parse_lines(sources)
   year = this_year(lines)
   roster = Roster.of(lines)
@@ -39,33 +45,97 @@ pub fn parse(sources: [Source]) -> Family {
   history = earlier_years(lines, year)
   remembered = history.filter(earlier => year - earlier <= memory)
   forgotten = history.filter(earlier => not remembered.has(earlier))
+  prove are_the_recent_years(remembered, lines, year)  // This spares the prover a long search.
 
-  var list = List<Exclusion>(), strangers = List<Text>()
-  for line in lines {
-    match line.entry {
-      :household(names) => list.push(:household(names.map(name => roster.member(name, line))))
-      :barred(giver, recipient) => list.push_unique(:barred(Pairing {
-        giver: roster.member(giver, line),
-        recipient: roster.member(recipient, line),
-      }))
-      :drew(earlier, giver, recipient) => {
-        if not remembered.has(earlier) { continue }
-        if roster.pairing(giver, recipient) is some(pairing) {
-          list.push_unique(:repeat(earlier, pairing))
-        }
-
-        for name in [giver, recipient] {
-          if roster.find(name) is none { strangers.push_unique(name) }
-        }
-      }
-      :this_year(_) | :remember(_) | :people(_) => {}
-    }
-  }
-
+  list = exclusions_in(lines, roster, remembered)
+  strangers = strangers_in(lines, roster, remembered)
   Family { year, names: roster.names, exclusions: list, remembered, forgotten, strangers }
 }
 
+// Going by the names in the files, a legal draw gives nobody a housemate, someone that they may
+// never draw, or last year's recipient.
+pub proof fn no_line_is_broken(sources: [Source], entry: Entry, draw: [Int]) {
+  require is_written_in(sources, entry)
+  claim if parse(sources) returns group and exclusions.is_legal(group.rules(), draw) {
+    every giver, recipient in draw { not rules_out(entry, group, giver, recipient) }
+  }
+
+  if parse(sources) returns group and parse_lines(sources) returns lines {
+    prove any line in lines { line.entry == entry }
+    prove every giver, recipient in draw {
+      if rules_out(entry, group, giver, recipient) {
+        group.exclusions.any(exclusion => exclusion.forbids(giver, recipient))
+      }
+    } by {
+      line_is_enforced(lines, group, entry, giver, recipient)
+    }
+  }
+}
+
+fn exclusions_in(lines: [Line], roster: Roster, remembered: [Year]) -> List<Exclusion> {
+  claim if succeeds { loses_nothing(result, lines, roster.names, remembered) }
+  claim if succeeds { invents_nothing(result, lines, roster.names, remembered) }
+
+  var list = List<Exclusion>()
+  for at, line in lines {
+    invariant loses_nothing(list, lines[..at], roster.names, remembered)
+    invariant invents_nothing(list, lines, roster.names, remembered)
+
+    if line.exclusion(roster, remembered) is some(exclusion) { list.push_unique(exclusion) }
+  }
+
+  list
+}
+
+fn Line.exclusion(self, roster: Roster, remembered: [Year]) -> Exclusion? {
+  claim if succeeds {
+    (result is not none) == is_in_force(@entry, roster.names, remembered)
+  }
+
+  claim if succeeds and result is some(exclusion) { stands_for(exclusion, @entry, roster.names) }
+
+  match @entry {
+    :household(names) => :household(names.map(name => roster.member(name, self)))
+    :barred(giver, recipient) => :barred(Pairing {
+      giver: roster.member(giver, self),
+      recipient: roster.member(recipient, self),
+    })
+    :drew(earlier, giver, recipient) => {
+      if not remembered.has(earlier) { return none }
+      :repeat(earlier, try roster.pairing(giver, recipient))
+    }
+    :this_year(_) | :remember(_) | :people(_) => none
+  }
+}
+
+fn strangers_in(lines: [Line], roster: Roster, remembered: [Year]) -> List<Text> {
+  claim notes_strangers(result, lines, roster.names, remembered)
+
+  var strangers = List<Text>()
+  for at, line in lines {
+    invariant notes_strangers(strangers, lines[..at], roster.names, remembered)
+
+    :drew(earlier, giver, recipient) = line.entry else continue
+    if not remembered.has(earlier) { continue }
+    if roster.find(giver) is none { strangers.push_unique(giver) }
+    if roster.find(recipient) is none { strangers.push_unique(recipient) }
+  }
+
+  strangers
+}
+
 fn parse_lines(sources: [Source]) -> List<Line> {
+  // Every line of every file is read, and one that can't be understood is never passed over.
+  claim if succeeds {
+    every source in sources {
+      every text in source.text.lines() { is_read_into(result, text) }
+    }
+  }
+
+  claim if succeeds {
+    every line in result { is_written_in(sources, line.entry) }
+  }
+
   var lines = List<Line>()
   for source in sources {
     for index, text in source.text.lines() {
@@ -82,6 +152,10 @@ fn parse_lines(sources: [Source]) -> List<Line> {
 }
 
 fn this_year(lines: [Line]) -> Year {
+  claim if succeeds {
+    any line in lines { line.entry == :this_year(result) }
+  }
+
   var found: Year? = none
   for line in lines {
     :this_year(year) = line.entry else continue
@@ -93,8 +167,12 @@ fn this_year(lines: [Line]) -> Year {
     else fail Problem { message: "the year of this draw is missing: add a line such as year: 2027" }
 }
 
-fn years_to_remember(lines: [Line]) -> Int {
-  var found: Int? = none
+fn years_to_remember(lines: [Line]) -> Memory {
+  claim if succeeds {
+    every years_ago: Memory { reaches_back(lines, years_ago) == (years_ago <= result) }
+  }
+
+  var found: Memory? = none
   for line in lines {
     :remember(years) = line.entry else continue
     if found is not none { fail line.problem("remember: is given twice") }
@@ -105,8 +183,18 @@ fn years_to_remember(lines: [Line]) -> Int {
 }
 
 fn earlier_years(lines: [Line], year: Year) -> List<Year> {
+  claim if succeeds {
+    every earlier: Year { result.has(earlier) == has_draw_from(lines, earlier) }
+  }
+
+  claim if succeeds {
+    every earlier in result { earlier < year }
+  }
+
   var years = Set<Year>()
-  for line in lines {
+  for at, line in lines {
+    invariant every seen: Year { years.has(seen) == has_draw_from(lines[..at], seen) }
+
     :drew(earlier, _, _) = line.entry else continue
     if earlier >= year {
       fail line.problem("a draw in {earlier} isn't earlier than this one, which is for {year}")
@@ -120,8 +208,16 @@ fn earlier_years(lines: [Line], year: Year) -> List<Year> {
 
 // The people in order, and their positions by `unicode.name_key`.
 type Roster { names: List<Text> = [], positions: Map<Text, Int> = Map() }
+  claim every person, name in @names { @positions.get(unicode.name_key(name)) == person }
+  claim every key, person in @positions {
+    0 <= person < @names.size and unicode.name_key(@names[person]) == key
+  }
 
 fn Roster.of(lines: [Line]) -> Roster {
+  claim if succeeds {
+    result.names == lines.flat_map(line => listed_in(line.entry))
+  }
+
   var roster = Roster {}
   for line in lines {
     if line.entry is :household(names) | :people(names) {
@@ -134,6 +230,8 @@ fn Roster.of(lines: [Line]) -> Roster {
 }
 
 fn Roster.add(edit self, name: Str, line: Line) {
+  claim if succeeds { @names == old @names + [name] }
+
   if @find(name) is not none {
     fail line.problem("{name} is listed twice. If they're two people, give them different names")
   }
@@ -146,7 +244,12 @@ fn Roster.add(edit self, name: Str, line: Line) {
   @names.push(name)
 }
 
-fn Roster.find(self, name: Str) -> Int? { @positions.get(unicode.name_key(name)) }
+fn Roster.find(self, name: Str) -> Int? {
+  claim (result is not none) == is_in_family(@names, name)
+  claim if result is some(person) { is_named(@names, person, name) }
+
+  @positions.get(unicode.name_key(name))
+}
 
 fn Roster.pairing(self, giver: Str, recipient: Str) -> Pairing? {
   Pairing { giver: try @find(giver), recipient: try @find(recipient) }
