@@ -45,3 +45,14 @@ pub fn all_draws(size: Int, list: [Exclusion]) -> List<List<Int>> {
       and not list.any(exclusion => breaks(draw, exclusion))
   })
 }
+
+// The number of givers who have the same recipient in all of these draws.
+pub fn forced_count(all: [List<Int>]) -> Int {
+  first = all.first() else return 0
+  var count = 0
+  for giver, recipient in first {
+    if all.all(draw => draw[giver] == recipient) { count += 1 }
+  }
+
+  count
+}

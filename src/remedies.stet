@@ -24,6 +24,9 @@ fn try_dropping(size: Headcount, list: [Exclusion], dropped: [Exclusion]) -> Rem
   spec count = legal_draws(rules_without(size, list, dropped)).size
   claim (result is none) == (count == 0)
   claim if result is some(remedy) { remedy.dropped == dropped and remedy.draw_count == count }
+  claim if result is some(remedy) {
+    remedy.forced_count == draws.forced_count(rules_without(size, list, dropped))
+  }
 
   relaxed = Draws.of(rules_without(size, list, dropped))
   if relaxed.count() == 0 { return none }
@@ -39,7 +42,27 @@ fn importance(exclusion: Exclusion) -> (Int, Int) {
   }
 }
 
+// The same order, as NOTES.md gives it.
+spec fn matters_no_more(first: Exclusion, second: Exclusion) -> Bool {
+  match second {
+    :household(_) => true
+    :barred(_) => first is not :household(_)
+    :repeat(newer, _) => first is :repeat(older, _) and older <= newer
+  }
+}
+
+// The first gives away fewer secrets, or as many while it drops nothing that matters more.
+spec fn may_come_before(first: Remedy, second: Remedy) -> Bool {
+  first.forced_count < second.forced_count
+    or (first.forced_count == second.forced_count and every lost in first.dropped {
+      any other in second.dropped { matters_no_more(lost, other) }
+    })
+}
+
 fn Remedy.sacrifice(self) -> (Int, Int) {
+  claim every exclusion in @dropped { importance(exclusion) <= result }
+  claim any exclusion in @dropped { importance(exclusion) == result }
+
   @dropped.map(importance).max() else panic("a family with no draw has to drop something")
 }
 
@@ -76,6 +99,15 @@ pub fn find(size: Headcount, list: [Exclusion]) -> List<Remedy> {
   claim every remedy in result {
     remedy.draw_count > 0
       and remedy.draw_count == legal_draws(rules_without(size, list, remedy.dropped)).size
+  }
+
+  // Each says just how many gifts couldn't be secret, and the best come first.
+  claim every remedy in result {
+    remedy.forced_count == draws.forced_count(rules_without(size, list, remedy.dropped))
+  }
+
+  claim every later, remedy in result {
+    every earlier in 0..later { may_come_before(result[earlier], remedy) }
   }
 
   // If dropping one exclusion is enough, that's suggested.

@@ -1,3 +1,4 @@
+import random
 import ./family { Source }
 import ./model
 
@@ -35,14 +36,36 @@ fn following(lines: [Text], option: Str) -> List<Text> {
   edited
 }
 
+// Ranks an option by the dearest line that it gives up, going only by its words.
+fn loss(option: Str) -> Int {
+  if option.contains("\"household:") { return 10_001 }
+  if option.contains("\"never:") { return 10_000 }
+  option.split_text("remove \"").list()[1..].filter_map(line => line[..4].to_int()).max()
+    else panic("an option has to give something up")
+}
+
+// Each option leads to the draws and the lost secrets that it says, and the best comes first.
 fn expect_advice_works(lines: [Text]) {
   group = family_of(lines)
   text = advice(group, remedies.find(group.size(), group.exclusions))
   options = text.split_text("Option ").list()
   expect options.size > 1
-  for option in options[1..] {
-    expect option.contains(" allows {count_for(following(lines, option)).with_noun("draw")},")
+  var ranks = List<(Int, Int)>()
+  for index, option in options[1..] {
+    all = model.all_draws(group.size(), family_of(following(lines, option)).exclusions)
+    forced = model.forced_count(all)
+    secrecy = match forced {
+      0 => "no pairing is forced"
+      1 => "1 gift couldn't be secret"
+      else => "{forced} gifts couldn't be secret"
+    }
+
+    expect all.size > 0
+    expect option.starts_with("{index + 1} allows {all.size.with_noun("draw")}, and {secrecy}:\n")
+    ranks.push((forced, loss(option)))
   }
+
+  expect ranks.is_sorted()
 }
 
 test "removing last year's draw doesn't bring an older one into force" {
@@ -74,6 +97,22 @@ test "following any option allows the draws that it promises" (
   }
 
   if count_for(lines) == 0 { expect_advice_works(lines) }
+}
+
+// A family that has only just run out of draws has the most options to put in order.
+test "the advice is right as soon as the last draw is excluded" (
+  size: model.SampleSize,
+  seed: u32,
+) {
+  var rng = random.new(seed)
+  var lines: List<Text> = ["year: 2027", "remember: 3", "household: P0, P1"]
+  for person in 2..size { lines.push("people: P{person}") }
+  while count_for(lines) > 0 {
+    label = if rng.below(4) == 0 { "never" } else { "{2024 + rng.below(3)}" }
+    lines.push("{label}: P{rng.below(size)} -> P{rng.below(size)}")
+  }
+
+  expect_advice_works(lines)
 }
 
 test "the summary says when last year is missing, and which draws are too old" {

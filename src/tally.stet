@@ -75,8 +75,19 @@ pub spec fn is_forced(rules: Rules, giver: Int, recipient: Int) -> Bool {
   legal_draws(rules).size > 0 and every draw in legal_draws(rules) { draw.get(giver) == recipient }
 }
 
+// The number of gifts that couldn't be secret.
+pub spec fn forced_count(rules: Rules) -> Int {
+  range_list(0, rules.size).sum(giver => forced_among(rules, giver, rules.size))
+}
+
+// How many of the first few recipients this giver is forced to draw.
+spec fn forced_among(rules: Rules, giver: Int, recipients: Int) -> Int {
+  range_list(0, recipients).count(recipient => is_forced(rules, giver, recipient))
+}
+
 // Returns the pairings that anyone who knows the exclusions could work out.
 pub fn Draws.forced(self) -> List<Pairing> {
+  claim result.size == forced_count(@rules)
   claim every pairing in result { is_forced(@rules, pairing.giver, pairing.recipient) }
   claim every giver in 0..@rules.size {
     every recipient in 0..@rules.size {
@@ -88,7 +99,13 @@ pub fn Draws.forced(self) -> List<Pairing> {
   if @count() == 0 { return forced }
   tally = @tally()
   for giver in 0..@rules.size {
+    invariant forced.size == range_list(0, giver).sum(g => forced_among(@rules, g, @rules.size))
+
+    spec earlier = forced.size
     for recipient in 0..@rules.size {
+      invariant forced.size == earlier + forced_among(@rules, giver, recipient)
+
+      prove (tally[giver][recipient] == @count()) == is_forced(@rules, giver, recipient)
       if tally[giver][recipient] == @count() { forced.push(Pairing { giver, recipient }) }
     }
   }
