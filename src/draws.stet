@@ -30,6 +30,20 @@ pub proof fn each_legal_draw_is_listed_once(rules: Rules, draw: [Int]) {
   finishes_lists_once(rules, [], 0, draw)
 }
 
+// Allowing more pairings never loses the last draw.
+pub proof fn looser_rules_keep_a_draw(strict: Rules, loose: Rules) {
+  require strict.size == loose.size
+  require every giver in 0..strict.size {
+    every recipient in 0..strict.size {
+      if strict.allows(giver, recipient) { loose.allows(giver, recipient) }
+    }
+  }
+
+  claim if legal_draws(strict).size > 0 { legal_draws(loose).size > 0 }
+
+  looser_rules_keep_finishes(strict, loose, [], 0)
+}
+
 // A subset has a bit for each person.
 fn has(subset: Int, person: Int) -> Bool {
   0 <= person < exclusions.max_people and (subset >> person) & 1 == 1

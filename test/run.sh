@@ -34,6 +34,15 @@ expect_text err 'no such file or folder'
 expect_exit 0 "$PROGRAM" chances largest
 [ "$(grep -c ' 1/19 ' out)" = 380 ]
 
+# The largest family gets advice, even when no one exclusion is enough to drop.
+{
+  crowd 20
+  for n in $(seq 2 20); do echo "never: P1 -> P$n"; echo "2026: P1 -> P$n"; done
+} > stuck
+expect_exit 1 "$PROGRAM" check stuck
+expect_text out "Option 1 allows 47,106,033,220,679,059 draws, and 1 gift couldn't be secret:"
+[ "$(grep -c '^  remove ' out)" = 2 ]
+
 # Everyone gives once and receives once, and only the organizer can open the files.
 umask 000
 expect_exit 0 "$PROGRAM" draw largest --out xmas

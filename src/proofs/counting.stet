@@ -65,3 +65,20 @@ proof fn finishes_lists_once(rules: Rules, start: [Int], least: Int, draw: [Int]
     }
   }
 }
+
+proof fn looser_rules_keep_finishes(strict: Rules, loose: Rules, start: [Int], least: Int) {
+  require strict.size == loose.size, start.size <= strict.size, 0 <= least <= strict.size
+  require every giver in 0..strict.size {
+    every recipient in 0..strict.size {
+      if strict.allows(giver, recipient) { loose.allows(giver, recipient) }
+    }
+  }
+
+  decreases (strict.size - start.size, strict.size - least)
+  claim finishes(strict, start, least).size <= finishes(loose, start, least).size
+
+  if start.size < strict.size and least < strict.size {
+    looser_rules_keep_finishes(strict, loose, start, least + 1)
+    looser_rules_keep_finishes(strict, loose, start + [least], 0)
+  }
+}
