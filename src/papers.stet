@@ -5,7 +5,38 @@ import ./family { Family }
 
 pub data Paper { path: Text, text: Text }
 
+// The paper is filed under the giver's name, and names the recipient and nobody else.
+spec fn is_slip(paper: Paper, year: Int, giver: Text, recipient: Text) -> Bool {
+  opening = "Gift exchange {year}\n\n{giver}, you are giving a present to {recipient}.".bytes
+  closing = "\n\nKeep it a secret!\n".bytes
+  padding = repeated_byte(' ', paper.text.size - opening.size - closing.size)
+  paper.path == "slips/{giver}.txt" and paper.text.bytes == opening + padding + closing
+}
+
+// After two comments, the paper has a line for each of this year's gifts, and nothing else.
+spec fn is_record(paper: Paper, group: Family, draw: [Int], number: Int, count: Int) -> Bool {
+  paper.path == "record.txt"
+    and paper.text.bytes == record_heading(number, count) + gift_lines(group, draw, draw.size)
+}
+
+spec fn record_heading(number: Int, count: Int) -> [u8] {
+  "# This file gives away the whole draw. Keep it unread, and pass it in next year.\n".bytes
+    + "# Draw number ".bytes
+    + zero_padded(number, signed_decimal(count).size)
+    + " of {count}\n".bytes
+}
+
+// The lines for the first few givers, in the form that README.md gives for an earlier draw.
+spec fn gift_lines(group: Family, draw: [Int], givers: Int) -> [u8] {
+  if givers <= 0 { return [] }
+  giver = group.names.get(givers - 1) else ""
+  recipient = group.names.get(draw.get(givers - 1) else -1) else ""
+  gift_lines(group, draw, givers - 1) + "{group.year}: {giver} -> {recipient}\n".bytes
+}
+
 pub fn slip(group: Family, giver: Int, recipient: Int) -> Paper {
+  claim is_slip(result, group.year, group.names[giver], group.names[recipient])
+
   name = group.names[recipient]
   longest = group.names.map(each => each.size).max() else never
   padding = " ".repeat(longest - name.size)
@@ -22,11 +53,22 @@ pub fn slip(group: Family, giver: Int, recipient: Int) -> Paper {
   }
 }
 
+// Someone who lists the folder learns nothing from a slip's name or size.
+pub proof fn a_slip_looks_the_same_from_outside(group: Family, giver: Int, one: Int, other: Int) {
+  claim if slip(group, giver, one) returns first and slip(group, giver, other) returns second {
+    first.path == second.path and first.text.size == second.text.size
+  }
+}
+
 // The record has the form of a family's file, so that it can be passed in next year.
 fn record(group: Family, draw: [Int], number: Int, count: Int) -> Paper {
+  claim is_record(result, group, draw, number, count)
+
   var text = "# This file gives away the whole draw. Keep it unread, and pass it in next year.\n"
   text.add("# Draw number {number.zero_pad("{count}".size)} of {count}\n")
   for giver, recipient in draw {
+    invariant text.bytes == record_heading(number, count) + gift_lines(group, draw, giver)
+
     text.add("{group.year}: {group.names[giver]} -> {group.names[recipient]}\n")
   }
 
@@ -38,6 +80,11 @@ pub fn for_draw(group: Family, draw: [Int], number: Int, count: Int) -> List<Pap
   // Each giver gets the slip for their own recipient. The one other paper is the record.
   claim result.size == draw.size + 1
   claim every giver, recipient in draw { result[giver] == slip(group, giver, recipient) }
+  claim every giver, recipient in draw {
+    is_slip(result[giver], group.year, group.names[giver], group.names[recipient])
+  }
+
+  claim is_record(result[draw.size], group, draw, number, count)
 
   var papers = List<Paper>()
   for giver, recipient in draw { papers.push(slip(group, giver, recipient)) }

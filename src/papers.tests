@@ -1,6 +1,8 @@
+import random
 import ./draws { Draws }
 import ./exclusions { Exclusion, Pairing }
 import ./family { Source }
+import ./organizer { FamilySize }
 
 const people: Str = "people: Al, Zoë, Mary-Jo O'Neil, 李雷, Bartholomew\n"
 
@@ -31,4 +33,48 @@ test "next year, the record excludes just the pairings that were drawn" {
   expect next.strangers.is_empty()
   expect next.exclusions
     == List.filled_by(5, giver => Exclusion.repeat(2027, Pairing { giver, recipient: draw[giver] }))
+}
+
+// Passes the record in with next year's file, which lists the same people in the opposite order.
+fn expect_record_reads_back(group: Family, draw: [Int]) {
+  listing = "year: {group.year + 1}\npeople: {group.names.reversed().join(", ")}"
+  next = family.parse([
+    Source { name: "family", text: listing },
+    Source { name: "record", text: for_draw(group, draw, 1, 1)[draw.size].text },
+  ])
+  last = draw.size - 1
+  expect next.strangers.is_empty()
+  expect next.exclusions == List.filled_by(draw.size, giver => {
+    Exclusion.repeat(group.year, Pairing { giver: last - giver, recipient: last - draw[giver] })
+  })
+}
+
+fn shuffled(size: Int, seed: u32) -> List<Int> {
+  var rng = random.new(seed), order = List.filled_by(size, person => person)
+  rng.shuffle(edit order)
+  order
+}
+
+test "any family's record reads back next year" (seed: u32, size: FamilySize, order: u32) {
+  expect_record_reads_back(
+    organizer.make_up(seed, size, max_pairings: 0).meant,
+    shuffled(size, order),
+  )
+}
+
+test "a record reads back with any name that's accepted" (name: Text) {
+  group = family_of("year: 2027\npeople: Al, Bo, {name}") catch _ { return }
+  expect_record_reads_back(group, List.filled_by(group.size(), giver => (giver + 1) % group.size()))
+}
+
+test "no family's file sizes depend on the draw or its number" (
+  seed: u32,
+  size: FamilySize,
+  order: u16,
+) {
+  group = organizer.make_up(seed, size, max_pairings: 0).meant
+  one = for_draw(group, shuffled(size, 0), 1, 100_000)
+  other = for_draw(group, shuffled(size, order), Int(order) + 1, 100_000)
+  expect one.map(paper => (paper.path, paper.text.size))
+    == other.map(paper => (paper.path, paper.text.size))
 }
