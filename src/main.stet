@@ -29,9 +29,22 @@ DrawOptions is cli.Cli { out as "-o --out FOLDER", number as "--number N" }
 // The ways that a run can fail. A text is the message for the user.
 type Failure = no_draw | bad_input(Text) | write_failed(Text)
 
+spec fn was_read(file: cli.File, text: Text) -> Bool {
+  any io.read_text(path, _) returned contents { path == file.path() and contents == text }
+}
+
 fn read_family(files: Files) -> Family {
+  // The family comes from the text of every file that was named.
+  claim if succeeds { family.parse returned result }
+  claim before family.parse(sources) {
+    sources.size == files.size and every at, source in sources { was_read(files[at], source.text) }
+  }
+
   var sources = List<Source>()
-  for file in files {
+  for done, file in files {
+    invariant sources.size == done
+      and every at, source in sources { was_read(files[at], source.text) }
+
     text = io.read_text(file.path()) catch e { fail Failure.bad_input(e.unquoted()) }
     sources.push(Source { name: file.text(), text })
   }
@@ -42,18 +55,34 @@ fn read_family(files: Files) -> Family {
 }
 
 fn print(text: Str) {
+  claim if succeeds { io.printed() == text.bytes }
+
   io.with_stdout(add => add(text)) catch e {
     fail Failure.write_failed("the output is incomplete: {e.text()}")
   }
 }
 
-fn warn(group: Family, pairing: Pairing) { io.print_error(report.forced_warning(group, pairing)) }
+fn warn(group: Family, pairing: Pairing) {
+  claim any io.print_error(text) returned _ { text == report.forced_warning(group, pairing) }
+
+  io.print_error(report.forced_warning(group, pairing))
+}
 
 // Every command starts here. It reports the count and any forced pairings, or else it gives advice
 // and fails.
 fn survey(group: Family) -> Draws {
   claim if succeeds { result.rules == group.rules() and result.count() > 0 }
   claim if fails :no_draw { draws.legal_draws(group.rules()).size == 0 }
+
+  // It never gives up without printing the advice.
+  claim before remedies.find(size, list) { size == group.size() and list == group.exclusions }
+  claim before report.advice(advised, options) {
+    advised == group and remedies.find returned options
+  }
+
+  claim if fails :no_draw {
+    any report.advice returned advice { print(advice) returned _ }
+  }
 
   // The organizer is warned of every forced pairing, and of no other.
   claim if succeeds {
@@ -103,6 +132,15 @@ fn choose_number(asked: Int?, count: Int) -> Int {
 
 // The folder is private to the user, appears whole or not at all, and never replaces anything.
 fn save(out: cli.File, files: [Paper]) {
+  claim before file_trees.save_tree_with(folder, options, _) {
+    folder == out.path() and options.mode == 0o600 and not options.replace_target
+  }
+
+  claim if succeeds { file_trees.save_tree_with returned _ }
+  claim if succeeds {
+    every paper in files { file_trees.TreeWriter.add_file(name: paper.path) returned _ }
+  }
+
   options = system.TreeOptions { max_total_bytes: files.sum(paper => paper.text.size), mode: 0o600 }
   file_trees.save_tree_with(out.path(), options, (edit tree) => {
     for paper in files { tree.add_file(paper.path, fill: add => add(paper.text)) }
@@ -131,6 +169,14 @@ fn draw_names(group: Family, options: DrawOptions) {
 
   claim before save(_, files) { survey returned _ and papers.for_draw returned files }
 
+  claim before papers.for_draw(drawn_for, _, _, count) { drawn_for == group and count == all.size }
+
+  // A run that succeeds has saved them, once, where it was asked to. It doesn't say so any sooner.
+  claim if succeeds { save returned _ }
+  claim save.calls.size <= 1
+  claim before save(out, _) { out.path() == options.out.path() }
+  claim before report.handout(_, _) { save returned _ }
+
   legal = survey(group)
   number = choose_number(options.number, legal.count())
   save(options.out, papers.for_draw(group, legal.pick(number), number, legal.count()))
@@ -138,6 +184,16 @@ fn draw_names(group: Family, options: DrawOptions) {
 }
 
 fn run(command: Command) {
+  // Only `draw` saves anything, and it draws for the family in the files that were named.
+  claim before save(_, _) { command is :draw(_, _) }
+  claim before draw_names(group, options) {
+    command is :draw(files, asked)
+      and identical(options, asked)
+      and any read_family(named) returned read { identical(named, files) and read == group }
+  }
+
+  claim if succeeds and command is :draw(_, _) { save returned _ }
+
   match command {
     :check(files) => _ = survey(read_family(files))
     :chances(files) => {
@@ -154,6 +210,14 @@ fn report_error(exit_code: u8, message: Str) -> u8 {
 }
 
 fn main() -> u8 {
+  // A draw that exits with 0 has been saved, and there's no other way to write a file.
+  claim if result == 0 {
+    save returned _ or not (any cli.read<Command> returned command { command is :draw(_, _) })
+  }
+
+  claim never uses files except [files.read, save]
+  claim never uses save except [draw_names]
+
   command = cli.read<Command>("giftdraw") catch e { return cli.report(e) }
   run(command) catch failure {
     return match failure {

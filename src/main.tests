@@ -2,6 +2,8 @@
 import server/scenarios {
   CommandResult, check_all_or_nothing, check_concurrent, read_file, run_command, write_file,
 }
+import ./model { SampleSize }
+import ./organizer { Typed }
 
 const couples: Str = "year: 2027\nhousehold: Ann, Bob\nhousehold: Cy, Dee\n"
 
@@ -184,6 +186,14 @@ test "a draw is never written over" with scenarios {
   })
 }
 
+test "a draw that can't be saved is never reported as written" with scenarios {
+  with_tool(() => {
+    outcome = run_command("draw couples --out missing/xmas")
+    expect outcome.exit_code == 3 and outcome.stdout == couples_summary
+    expect outcome.stderr.starts_with("giftdraw: couldn't save the draw: ")
+  })
+}
+
 test "two draws at once never mix their slips" with scenarios {
   with_tool(
     () => check_concurrent(
@@ -195,4 +205,68 @@ test "two draws at once never mix their slips" with scenarios {
 
 test "whatever fails, all of the draw is saved or none of it" with scenarios {
   with_tool(() => check_all_or_nothing("draw couples --out xmas --number 3"))
+}
+
+// Writes a made-up family's files, and returns their names for a command line.
+fn write_files(typed: Typed) -> Text {
+  for source in typed.sources { write_file(source.name, source.text) }
+  typed.sources.map(source => source.name).join(" ")
+}
+
+// Opens everyone's slip, and returns whom each of them was told to give to.
+fn open_slips(folder: Str, names: [Text]) -> List<Int> {
+  names.map(giver => {
+    slip = read_file("{folder}/slips/{giver}.txt") else panic("{giver} has no slip")
+    names.find_where(name => slip.contains("\n{giver}, you are giving a present to {name}."))
+      else panic("{giver}'s slip names nobody")
+  })
+}
+
+fn expected_warnings(names: [Text], all: [List<Int>]) -> List<Text> {
+  var warnings = List<Text>()
+  for giver, recipient in all[0] {
+    if all.all(draw => draw[giver] == recipient) {
+      gift = "{names[giver]} to give to {names[recipient]}"
+      warnings.push("warning: the exclusions force {gift}, so that gift can't be secret.")
+    }
+  }
+
+  warnings
+}
+
+test "any family's slips and record are of one legal draw, and the output doesn't say which" (
+  seed: u32,
+  size: SampleSize,
+  choice: u16,
+) with scenarios {
+  typed = organizer.make_up(seed, size, max_pairings: 2 * size)
+  names = typed.meant.names
+  all = model.all_draws(size, typed.meant.exclusions)
+  with_tool(() => {
+    files = write_files(typed)
+    outcome = run_command("draw {files} --out random")
+    if all.is_empty() {
+      expect outcome.exit_code == 1 and outcome.stdout.contains("\nOption 1 allows ")
+      expect read_file("random/record.txt") is none
+      return
+    }
+
+    expect outcome.exit_code == 0
+    expect outcome.stderr.lines().filter(line => not line.starts_with("note: ")).join("\n")
+      == expected_warnings(names, all).join("\n")
+
+    draw = open_slips("random", names)
+    expect all.has(draw)
+    record = read_file("random/record.txt") else panic("there's no record")
+    expect record.lines()[2..].join("\n")
+      == List
+        .filled_by(size, giver => { "{typed.meant.year}: {names[giver]} -> {names[draw[giver]]}" })
+        .join("\n")
+
+    number = Int(choice) % all.size + 1
+    numbered = run_command("draw {files} --out chosen --number {number}")
+    expect open_slips("chosen", names) == all[number - 1]
+    expect numbered
+      == CommandResult { ..outcome, stdout: outcome.stdout.replace("random/", "chosen/") }
+  })
 }
