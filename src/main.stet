@@ -193,6 +193,9 @@ fn run(command: Command) {
   }
 
   claim if succeeds and command is :draw(_, _) { save returned _ }
+  claim if succeeds and command is :chances(_) {
+    any report.chances returned table { print(table) returned _ }
+  }
 
   match command {
     :check(files) => _ = survey(read_family(files))

@@ -1,8 +1,10 @@
 // Words what the organizer is told.
+part chances, proofs/dividing
+
 import unicode
 import ./draws { Draws }
 import ./entries { Year }
-import ./exclusions { Exclusion, Pairing }
+import ./exclusions { Exclusion, Pairing, Rules }
 import ./family { Family }
 import ./remedies { Remedy }
 
@@ -79,50 +81,6 @@ pub fn advice(group: Family, options: [Remedy]) -> Text {
   }
 
   text
-}
-
-// The chance of `part` draws out of `whole`, in lowest terms.
-fn fraction(part: Int, whole: Int) -> Text {
-  require 0 <= part <= whole, whole > 0
-
-  if part == 0 { return "0" }
-  if part == whole { return "1" }
-  common = part.gcd(whole)
-  "{part / common}/{whole / common}"
-}
-
-// Rounding never makes a chance look impossible or certain.
-fn percent(part: Int, whole: Int) -> Text {
-  require 0 <= part <= whole, whole > 0
-
-  tenths = part.mul_div(1000, whole, :half_even) else never
-  if tenths == 0 and part > 0 { return "<0.1%" }
-  if tenths == 1000 and part < whole { return ">99.9%" }
-  "{tenths / 10}.{tenths % 10}%"
-}
-
-// A table with a row for each giver and each other person.
-pub fn chances(group: Family, legal: Draws) -> Text {
-  tally = legal.tally()
-  total = legal.count()
-  var rows: List<List<Text>> = [["Giver", "Recipient", "Chance", "About"]]
-  for giver, giver_name in group.names {
-    for recipient, recipient_name in group.names {
-      if giver == recipient { continue }
-      count = tally[giver][recipient]
-      var row: List<Text> = [
-        giver_name,
-        recipient_name,
-        fraction(count, total),
-        percent(count, total),
-      ]
-      if not legal.rules.allows(giver, recipient) { row.push("excluded") }
-      if count == total { row.push("forced") }
-      rows.push(row)
-    }
-  }
-
-  "\n" + unicode.format_table(rows, [:left, :left, :right, :right])
 }
 
 // This leaves out the draw's number, which would give the whole draw away.

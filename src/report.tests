@@ -1,6 +1,7 @@
 import random
 import ./family { Source }
 import ./model
+import ./organizer
 
 test "a fraction is in lowest terms" {
   expect fraction(0, 44) == "0"
@@ -16,6 +17,63 @@ test "a percentage is 0 or 100 only if that's exact" {
   expect percent(2, 3) == "66.7%"
   expect percent(most - 1, most) == ">99.9%"
   expect percent(most, most) == "100.0%"
+}
+
+// Finds the lowest terms by trying each denominator in turn.
+fn slow_fraction(part: Int, whole: Int) -> Text {
+  var bottom = 1
+  while part * bottom % whole != 0 { bottom += 1 }
+  if bottom == 1 { "{part / whole}" } else { "{part * bottom / whole}/{bottom}" }
+}
+
+// The cells of each row that's printed below the heading.
+fn printed_chances(group: Family) -> List<List<Text>> {
+  chances(group, Draws.of(group.rules())).lines()[2..].map(line => {
+    line.split_text("  ").filter(cell => not cell.is_blank()).map(cell => "{cell.trim()}")
+  })
+}
+
+test "the printed chances are the model's" (seed: u32, size: model.SampleSize) {
+  group = organizer.make_up(seed, size, max_pairings: 2 * size).meant
+  all = model.all_draws(size, group.exclusions)
+  if all.is_empty() { return }
+
+  var rows = printed_chances(group)
+  for giver, giver_name in group.names {
+    for recipient, recipient_name in group.names {
+      if giver == recipient { continue }
+      row = rows.remove(0)
+      count = all.count(draw => draw[giver] == recipient)
+      expect row[..3] == [giver_name, recipient_name, slow_fraction(count, all.size)]
+
+      tenths = row[3].replace(".", "").trim_suffix("%").to_int() else panic("not a percentage")
+      expect 2 * (tenths * all.size - 1000 * count).abs() <= all.size
+
+      is_excluded = group.exclusions.any(exclusion => exclusion.forbids(giver, recipient))
+      expect row[4..].join(" ")
+        == if is_excluded { "excluded" } else if count == all.size { "forced" } else { "" }
+    }
+  }
+
+  expect rows.is_empty()
+}
+
+// Sixteen are too many for the model.
+test "among sixteen, each person's printed chances of giving and of receiving add up to 1" {
+  group = organizer.make_up(each(1, 2, 3), 16, max_pairings: 48).meant
+  total = Draws.of(group.rules()).count()
+  var giving = Map<Text, Int>(), receiving = Map<Text, Int>()
+  for row in printed_chances(group) {
+    terms = row[2].split('/').filter_map(digits => digits.to_int())
+    bottom = terms.get(1) else 1
+    expect total % bottom == 0
+    giving.get_or_insert(row[0], 0) += total / bottom * terms[0]
+    receiving.get_or_insert(row[1], 0) += total / bottom * terms[0]
+  }
+
+  for name in group.names {
+    expect giving.get(name) == total and receiving.get(name) == total
+  }
 }
 
 fn family_of(lines: [Text]) -> Family {
