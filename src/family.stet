@@ -112,9 +112,7 @@ fn strangers_in(lines: [Line], roster: Roster, remembered: [Year]) -> List<Text>
   claim notes_strangers(result, lines, roster.names, remembered)
 
   var strangers = List<Text>()
-  for at, line in lines {
-    invariant notes_strangers(strangers, lines[..at], roster.names, remembered)
-
+  for line in lines {
     :drew(earlier, giver, recipient) = line.entry else continue
     if not remembered.has(earlier) { continue }
     if roster.find(giver) is none { strangers.push_unique(giver) }

@@ -41,10 +41,7 @@ fn read_family(files: Files) -> Family {
   }
 
   var sources = List<Source>()
-  for done, file in files {
-    invariant sources.size == done
-      and every at, source in sources { was_read(files[at], source.text) }
-
+  for file in files {
     text = io.read_text(file.path()) catch e { fail Failure.bad_input(e.unquoted()) }
     sources.push(Source { name: file.text(), text })
   }

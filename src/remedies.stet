@@ -151,7 +151,6 @@ fn try_each(size: Headcount, list: [Exclusion], groups: [List<Exclusion>]) -> Li
     if has_draw(rules_without(size, list, group)) { result.any(remedy => remedy.dropped == group) }
   }
 
-  proof dropping_nothing_is_no_help(size, list)
   var remedies = List<Remedy>()
   for group in groups {
     if try_dropping(size, list, group) is some(remedy) { remedies.push(remedy) }

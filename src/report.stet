@@ -1,5 +1,5 @@
 // Words what the organizer is told.
-part chances, proofs/dividing
+part chances
 
 import unicode
 import ./draws { Draws }
