@@ -70,6 +70,7 @@ fn warn(group: Family, pairing: Pairing) {
 fn survey(group: Family) -> Draws {
   claim if succeeds { result.rules == group.rules() and result.count() > 0 }
   claim if fails :no_draw { draws.legal_draws(group.rules()).size == 0 }
+  claim before report.summary(_, count) { count == draws.legal_draws(group.rules()).size }
 
   // It never gives up without printing the advice.
   claim before remedies.find(size, list) { size == group.size() and list == group.exclusions }

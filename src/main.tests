@@ -252,6 +252,7 @@ test "any family's slips and record are of one legal draw, and the output doesn'
     }
 
     expect outcome.exit_code == 0
+    expect outcome.stdout.contains(" {all.size.with_noun("legal draw")}.\n")
     expect outcome.stderr.lines().filter(line => not line.starts_with("note: ")).join("\n")
       == expected_warnings(names, all).join("\n")
 
