@@ -38,30 +38,52 @@ The exit code is 0 for success, even with warnings, 1 if there's no legal draw, 
 
 The file is UTF-8, and `#` starts a comment. Names match whatever their case.
 
-Sixteen people take under a second. Each further person doubles that: twenty take a quarter of a
-second to count, and up to half a minute to get advice on hundreds of exclusions.
+Sixteen people take under a second to count or draw, and a second or two to get advice on hundreds of
+exclusions. Each further person doubles that: twenty take a quarter of a second to count, and about
+half a minute for such advice.
 
 ## What's proved
 
-These hold for any list of exclusions, in a run that doesn't crash.
+These hold for any files that are accepted, in a run that doesn't crash. Each says where its proof
+stops.
 
-- Slips are made only from a draw in which everyone gives once and receives once, nobody has
-  themselves, and no exclusion is broken.
-- Each legal draw has exactly one number, and each number has a legal draw. A random draw makes one
-  choice among all those numbers. That the choice is even is up to the system's random source.
-- The count of legal draws is exact, and so is the count of those that each pairing is in. Turning
-  them into fractions and percentages is only tested.
-- Before any slip is saved, a warning is given for each forced pairing, and for no other.
-- The search for advice finds every exclusion that would be enough to drop alone. Dropping what it
-  suggests always leaves a draw, and just as many as it says.
+- **The files.** Every line of every file is read. Each household, `never:` line and remembered
+  pairing of two family members becomes an exclusion for just the people that it names, and nothing
+  else does. The years that count are last year and those that `remember:` reaches. No name can mean
+  two people. Splitting one line into its keyword and names is only tested, as are which spellings
+  match and that correct files are accepted.
+- **The draw.** Slips are made only from a draw in which everyone gives once and receives once,
+  nobody has themselves, and no exclusion is broken.
+- **The numbers.** Each legal draw has exactly one number, and each number has a legal draw. A random
+  draw makes one choice among all those numbers. That the choice is even is up to the system's random
+  source.
+- **The chances.** The count of legal draws is exact. The table has a row for each pairing, with its
+  two names, its exact chance in lowest terms, and that as a percentage to the nearest tenth, or
+  `<0.1%` or `>99.9%`. The layout and the marks "excluded" and "forced" are only tested.
+- **The warnings.** Before any slip is saved, a warning is sent to standard error for each forced
+  pairing, and for no other. Its words, including the names, are only tested.
+- **The advice.** A family with no draw always gets at least one option, including every exclusion
+  that would be enough to drop alone. Each option leaves a draw, and its counts of draws and of gifts
+  that couldn't be secret are exact. Options are in order of those gifts, and then of the most
+  important exclusion that they drop. Putting them into words, as edits to the files, is only tested.
+- **The slips and the record.** Each slip is filed under its giver's name, and names their recipient
+  and no third person. Neither its file's name nor its size depends on the recipient. The record has
+  the draw's number and a line for each gift, under this year. That those lines read back as next
+  year's exclusions is only tested.
+- **The save.** A `draw` that exits with 0 has saved one folder, at `--out`, with a file for each slip
+  and for the record. It doesn't say so any sooner, and no other command writes a file. The proof
+  stops at the library's report of success. What the files on the disk hold is only tested.
 
 ## What's only tested
 
-- Reading the files into people and exclusions, including which years count.
-- The wording of the reports, the warnings, the slips and the record.
-- That there's always some advice, and that exclusions which are dropped together as a last resort are
+Generated families cover the parts named above. Files and records are read for up to 20 people. Whole
+draws, printed chances and followed advice are compared with a model that tries every order, for up
+to 6. Fixed cases go up to 20. These are only tested too:
+
+- That wrong files are refused, and the wording of the summary, the notes and the errors.
+- That advice offers whole years, and that exclusions which are dropped together as a last resort are
   all needed. A smaller set may exist.
-- That the folder is private, is saved whole or not at all, and never replaces another, and that its
-  files' sizes give nothing away.
+- That neither what `draw` prints nor the record's size depends on which draw was picked.
+- That the folder is private, is saved whole or not at all, and never replaces another.
 
 Overflow and indexes are checked as the program runs, wherever they aren't proved safe.
