@@ -78,6 +78,11 @@ test "a mistake is refused, with its line" {
   expect refusal("") == "the year of this draw is missing: add a line such as year: 2027"
 }
 
+test "a # in a name doesn't leave the rest of the household out" {
+  expect refusal("{three}household: Kid #1, Kid #2")
+    == "f:3: a name can't have a #. If this one starts a comment, put a space after it"
+}
+
 fn crowd(size: Int) -> Text {
   "year: 2027\n" + List.filled_by(size, n => "people: P{n}\n").join("")
 }
