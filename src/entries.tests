@@ -42,3 +42,27 @@ test "any name that's accepted reads back from a pairing" (text: Text) {
     expect parse("2026: {name} -> {name}") == :drew(2026, name, name)
   }
 }
+
+// The names in an entry, as they'd be typed with no spaces between them.
+fn retyped(entry: Entry) -> Text {
+  match entry {
+    :household(names) | :people(names) => names.join(",")
+    :barred(giver, recipient) | :drew(_, giver, recipient) => "{giver}->{recipient}"
+    :this_year(_) | :remember(_) => ""
+  }
+}
+
+test "whatever sign is in a name, its line is read to the end or refused" {
+  sign = Char(u8(each(0..128)))
+  name = "Kid{each("", " ")}{sign}{each("1", "b")}"
+  line = each(
+    "household:{name},Ann",
+    "people:Ann,{name}",
+    "never:Ann->{name}",
+    "2026:{name}->Ann",
+    "2026:Ann->{name}",
+  )
+  parsed = parse(line) catch _ { return }
+  entry = parsed else panic("the line isn't blank")
+  expect line.replace(" ", "").ends_with(":{retyped(entry).replace(" ", "")}")
+}
