@@ -21,6 +21,7 @@ pub table Mistake | message: Str {
   bad_memory      | "expected a number of years, 1 or more"
   bad_pairing     | "expected a giver and a recipient, as in Ann -> Bob"
   odd_line_break  | "there's an unusual line break here. Save the file with Unix or Windows line endings"
+  hash_in_name    | "a name can't have a #. If this one starts a comment, put a space after it"
   missing_name    | "a name is missing"
   bad_name        | "a name can't start with a dot, or have a control character or any of , : / \\ < >"
 }
@@ -30,8 +31,10 @@ pub fn parse(line: Str) -> Entry? {
   // What an editor shows as the next line would otherwise be lost in this one's comment.
   if unicode.trim(line).chars.any(is_line_break) { fail Mistake.odd_line_break }
 
-  (content, _) = line.cut('#')
+  (content, comment) = line.cut('#')
   if unicode.trim(content).is_empty() { return none }
+  if comment is some(text) and could_continue_a_name(text) { fail Mistake.hash_in_name }
+
   (label, some(rest)) = content.cut(':') else fail Mistake.unknown_line
   keyword = unicode.trim(label).lower_ascii()
   value = unicode.trim(rest)
@@ -53,6 +56,11 @@ pub fn parse(line: Str) -> Entry? {
 }
 
 fn is_line_break(char: Char) -> Bool { char is '\r' | '\u{85}' | '\u{2028}' | '\u{2029}' }
+
+// Taking "Kid #1, Kid #2" for one name and a comment would leave someone out of the draw.
+fn could_continue_a_name(comment: Str) -> Bool {
+  comment.chars.first_where(char => char != '#') is some(first) and not first.is_space()
+}
 
 fn parse_year(text: Str) -> Year? { Year.of(try text.parse_digits(10)) }
 

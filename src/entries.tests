@@ -8,7 +8,8 @@ test "each kind of line" {
 }
 
 test "spaces, comments and a keyword's case don't matter" {
-  expect parse(each("", " \t", "# year: 2027")) is none
+  expect parse(each("", " \t", "# year: 2027", " #year: 2027")) is none
+  expect parse("people: Ann {each("#", "## Flat #2, Leeds")}") == :people(["Ann"])
   expect parse("  Never :Ann->Bob\u{a0} # they fell out") == :barred("Ann", "Bob")
 }
 
