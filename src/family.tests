@@ -83,6 +83,11 @@ test "a # in a name doesn't leave the rest of the household out" {
     == "f:3: a name can't have a #. If this one starts a comment, put a space after it"
 }
 
+test "a word processor's line or page break doesn't hide an exclusion" {
+  expect refusal("{three}# They fell out.{each("\u{b}", "\u{c}")}never: Ann -> Bob")
+    == "f:3: there's an unusual line break here. Save the file with Unix or Windows line endings"
+}
+
 fn crowd(size: Int) -> Text {
   "year: 2027\n" + List.filled_by(size, n => "people: P{n}\n").join("")
 }
