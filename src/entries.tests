@@ -30,6 +30,20 @@ test "a comment can't swallow an exclusion that an editor shows on the next line
   expect parse("never: Ann -> Bob # They fell out.{line_break}") == :barred("Ann", "Bob")
 }
 
+// This goes by Unicode's tables, so that it shares no list of line breaks with the code.
+test "the only whitespace that a comment runs on past is a tab or a space of some width" {
+  for code in 0..=0xffff {
+    char = Char.of(u32(code)) else continue
+    if not char.is_space() or char == '\n' { continue }
+    line = "# They fell out.{char}never: Ann -> Bob"
+    if char == '\t' or unicode.category(char) is :space_separator {
+      expect parse(line) is none
+    } else {
+      expect parse(line) fails :odd_line_break
+    }
+  }
+}
+
 test "a name can't reach another folder or the terminal" {
   expect parse(
     each("people: a/b", "people: ..", "people: a\\b", "people: a\u{1b}[2J")
