@@ -27,8 +27,8 @@
 - A person is listed once, so that two people who share a name aren't taken for one. Someone who has
   two homes needs `never:` lines for the second.
 - A name can't start with a dot, or have a control character or any of `# , : / \ < >`.
-- A line ends with LF or CR LF. A lone CR or a Unicode line break in the middle of one is refused, so
-  that a comment can't hide the exclusion that seems to be on the next line.
+- A line ends with LF or CR LF. Any other line or page break in the middle of one is refused, so that
+  a comment can't hide the exclusion that seems to be on the next line.
 - An unknown name in a `never:` line is an error. In a remembered draw it only gets a note, since that
   person may have left.
 - A year has four digits, and a draw that's supplied has to be from before this one's.

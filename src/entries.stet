@@ -55,7 +55,9 @@ pub fn parse(line: Str) -> Entry? {
   }
 }
 
-fn is_line_break(char: Char) -> Bool { char is '\r' | '\u{85}' | '\u{2028}' | '\u{2029}' }
+fn is_line_break(char: Char) -> Bool {
+  char is '\u{b}' | '\u{c}' | '\r' | '\u{85}' | '\u{2028}' | '\u{2029}'
+}
 
 // Taking "Kid #1, Kid #2" for one name and a comment would leave someone out of the draw.
 fn could_continue_a_name(comment: Str) -> Bool {
