@@ -50,6 +50,13 @@ test "an accent matches however it was typed" {
     == [repeat(2026, 0, 1)]
 }
 
+test "a name that was pasted with a no-break or zero-width space is the same person" {
+  expect read("{three}people: Mary Jo\n2026: Mary\u{a0}Jo -> Ann").exclusions
+    == [repeat(2026, 3, 0)]
+  expect refusal("{three}people: Ann\u{200b}").contains("is listed twice")
+  expect refusal("{three}people: Dee,\u{200b}") == "f:3: a name is missing"
+}
+
 test "several files are read as one, even from Windows" {
   family = parse([
     Source { name: "a", text: "\u{feff}year: 2027\r\npeople: Ann, Bob\r\n" },
