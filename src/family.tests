@@ -57,6 +57,29 @@ test "a name that was pasted with a no-break or zero-width space is the same per
   expect refusal("{three}people: Dee,\u{200b}") == "f:3: a name is missing"
 }
 
+// A name may be refused for having a control character, but is never taken for someone else's.
+fn expect_is_mary_jo(name: Str) {
+  listed = "{three}people: Mary Jo\n"
+  if unicode.trim(name).chars.any(char => char.is_unsafe_to_print()) {
+    expect refusal("{listed}2026: Ann -> {name}") != "accepted"
+    return
+  }
+
+  expect read("{listed}2026: Ann -> {name}").exclusions == [repeat(2026, 0, 3)]
+  expect read("{three}people: {name}\n2026: Ann -> Mary Jo").exclusions == [repeat(2026, 0, 3)]
+  expect refusal("{listed}people: {name}").contains("is listed twice")
+}
+
+test "no spacing or invisible character makes a new person" {
+  for code in 0..0xe1000 {
+    char = Char.of(u32(code)) else continue
+    if char == '\n' or not (char.is_space() or unicode.is_default_ignorable(char)) { continue }
+    expect_is_mary_jo("Mary{char} Jo{char}")
+    expect_is_mary_jo(if char.is_space() { "Mary{char}Jo" } else { "{char} Ma{char}ry Jo" })
+    expect refusal("{three}people: {char}") != "accepted"
+  }
+}
+
 test "several files are read as one, even from Windows" {
   family = parse([
     Source { name: "a", text: "\u{feff}year: 2027\r\npeople: Ann, Bob\r\n" },
