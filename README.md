@@ -37,7 +37,8 @@ The exit code is 0 for success, even with warnings, 1 if there's no legal draw, 
 | `remember: 2` | No pairing from the last 2 years may repeat. The default is 1. |
 
 The file is UTF-8, and `#` starts a comment. After other text it needs a space next, so that a name
-such as `Kid #1` is refused and not cut short. Names match whatever their case.
+such as `Kid #1` is refused and not cut short. Names match whatever their case, except that Turkish
+İ and ı don't match i and I. Invisible characters and extra spaces don't make a different name.
 
 Sixteen people take under a second to count or draw, and a second or two to get advice on hundreds of
 exclusions. Each further person doubles that: twenty take a quarter of a second to count, and about

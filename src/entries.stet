@@ -80,7 +80,7 @@ fn parse_pairing(text: Str) -> (Text, Text) {
 // A name has to be safe to print, to name a slip's file, and to read back from a draw's record.
 fn parse_name(text: Str) -> Text {
   name = unicode.trim(text)
-  if name.is_empty() { fail Mistake.missing_name }
+  if name_key(name).is_empty() { fail Mistake.missing_name }
   if name.starts_with(".") { fail Mistake.bad_name }
   for char in name.chars {
     if char.is_unsafe_to_print() or char is ',' | ':' | '/' | '\\' | '<' | '>' {
@@ -89,4 +89,11 @@ fn parse_name(text: Str) -> Text {
   }
 
   name
+}
+
+// Names with the same key mean the same person. It ignores case, and what a reader wouldn't notice:
+// invisible characters, the kind of gap between words, and how an accent was typed.
+pub fn name_key(name: Str) -> Text {
+  visible = unicode.split_where(name, unicode.is_default_ignorable).join("")
+  unicode.name_key(unicode.words(visible).join(" "))
 }

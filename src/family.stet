@@ -1,7 +1,6 @@
 // Turns the organizer's files into a family: its people, and the exclusions that apply this year.
 part meaning, proofs/reading
 
-import unicode
 import ./entries { Entry, Memory, Year }
 import ./exclusions { Exclusion, Headcount, Pairing, Rules, max_people }
 
@@ -204,11 +203,11 @@ fn earlier_years(lines: [Line], year: Year) -> List<Year> {
   years.keys().sorted()
 }
 
-// The people in order, and their positions by `unicode.name_key`.
+// The people in order, and their positions by `entries.name_key`.
 type Roster { names: List<Text> = [], positions: Map<Text, Int> = Map() }
-  claim every person, name in @names { @positions.get(unicode.name_key(name)) == person }
+  claim every person, name in @names { @positions.get(entries.name_key(name)) == person }
   claim every key, person in @positions {
-    0 <= person < @names.size and unicode.name_key(@names[person]) == key
+    0 <= person < @names.size and entries.name_key(@names[person]) == key
   }
 
 fn Roster.of(lines: [Line]) -> Roster {
@@ -238,7 +237,7 @@ fn Roster.add(edit self, name: Str, line: Line) {
     fail line.problem("a draw can have at most {max_people} people")
   }
 
-  @positions[unicode.name_key(name)] = @names.size
+  @positions[entries.name_key(name)] = @names.size
   @names.push(name)
 }
 
@@ -246,7 +245,7 @@ fn Roster.find(self, name: Str) -> Int? {
   claim (result is not none) == is_in_family(@names, name)
   claim if result is some(person) { is_named(@names, person, name) }
 
-  @positions.get(unicode.name_key(name))
+  @positions.get(entries.name_key(name))
 }
 
 fn Roster.pairing(self, giver: Str, recipient: Str) -> Pairing? {

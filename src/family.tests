@@ -1,3 +1,4 @@
+import unicode
 import ./organizer { FamilySize }
 
 fn read(text: Str) -> Family { parse([Source { name: "f", text }]) }
@@ -78,6 +79,11 @@ test "no spacing or invisible character makes a new person" {
     expect_is_mary_jo(if char.is_space() { "Mary{char}Jo" } else { "{char} Ma{char}ry Jo" })
     expect refusal("{three}people: {char}") != "accepted"
   }
+}
+
+test "names that look different are different people, and keep their spelling" {
+  names: List<Text> = ["Jo Ann", "Joann", "Zoe", "Zo\u{eb}", "علی\u{200c}رضا"]
+  expect read("year: 2027\npeople: {names.join(", ")}").names == names
 }
 
 test "several files are read as one, even from Windows" {

@@ -69,7 +69,7 @@ spec fn listed_in(entry: Entry) -> [Text] {
 
 // `name` is a way to type the name of this person.
 spec fn is_named(names: [Text], person: Int, name: Text) -> Bool {
-  0 <= person < names.size and unicode.name_key(names[person]) == unicode.name_key(name)
+  0 <= person < names.size and entries.name_key(names[person]) == entries.name_key(name)
 }
 
 spec fn is_in_family(names: [Text], name: Text) -> Bool {
