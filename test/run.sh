@@ -59,3 +59,8 @@ diff -r xmas again
 crowd 3 > three
 for try in $(seq 60); do expect_exit 0 "$PROGRAM" draw three --out "try$try"; done
 [ "$(cat try*/record.txt | grep 'Draw number' | sort -u | wc -l)" -eq 2 ]
+
+# No slip is written unless the organizer has been warned that it isn't secret.
+crowd 2 > two
+expect_exit 3 sh -c '"$0" draw two --out unwarned 2> /dev/full' "$PROGRAM"
+[ ! -e unwarned ]
