@@ -3,6 +3,7 @@ import cli
 import file_trees
 import io
 import system
+import unix { Stderr }
 import ./draws { Draws }
 import ./exclusions { Pairing, Rules }
 import ./family { Family, Source }
@@ -181,6 +182,10 @@ fn draw_names(group: Family, options: DrawOptions) {
   print(report.handout(group, options.out.text().trim_suffix("/")))
 }
 
+spec fn no_warning_was_lost() -> Bool {
+  every Stderr.write(_) returned outcome { outcome is :done }
+}
+
 fn run(command: Command) {
   // Only `draw` saves anything, and it draws for the family in the files that were named.
   claim before save(_, _) { command is :draw(_, _) }
@@ -194,6 +199,10 @@ fn run(command: Command) {
   claim if succeeds and command is :chances(_) {
     any report.chances returned table { print(table) returned _ }
   }
+
+  // If a warning or a note is lost, nothing is saved and the run fails.
+  claim before save(_, _) { no_warning_was_lost() }
+  claim if succeeds { no_warning_was_lost() }
 
   match command {
     :check(files) => _ = survey(read_family(files))
