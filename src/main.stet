@@ -48,7 +48,7 @@ fn read_family(files: Files) -> Family {
   }
 
   group = family.parse(sources) catch problem { fail Failure.bad_input(problem.message) }
-  for name in group.strangers { io.print_error(report.stranger_note(name)) }
+  for name in group.strangers { print_warning(report.stranger_note(name)) }
   group
 }
 
@@ -60,10 +60,23 @@ fn print(text: Str) {
   }
 }
 
-fn warn(group: Family, pairing: Pairing) {
-  claim any io.print_error(text) returned _ { text == report.forced_warning(group, pairing) }
+// `io.print_error` would ignore a write that fails. Names are safe to print, so nothing is escaped.
+fn print_warning(text: Str) {
+  claim if succeeds {
+    any Stderr.write(bytes) returned outcome { bytes == "{text}\n".bytes and outcome is :done }
+  }
 
-  io.print_error(report.forced_warning(group, pairing))
+  if Stderr.write("{text}\n") is :failed(_) {
+    fail Failure.write_failed("couldn't print a warning")
+  }
+}
+
+fn warn(group: Family, pairing: Pairing) {
+  claim if succeeds {
+    any print_warning(text) returned _ { text == report.forced_warning(group, pairing) }
+  }
+
+  print_warning(report.forced_warning(group, pairing))
 }
 
 // Every command starts here. It reports the count and any forced pairings, or else it gives advice
@@ -88,7 +101,7 @@ fn survey(group: Family) -> Draws {
     every giver in 0..group.size() {
       every recipient in 0..group.size() {
         if draws.is_forced(group.rules(), giver, recipient) {
-          warn(pairing: Pairing { giver, recipient }) called
+          warn(pairing: Pairing { giver, recipient }) returned _
         }
       }
     }

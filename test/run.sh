@@ -64,3 +64,8 @@ for try in $(seq 60); do expect_exit 0 "$PROGRAM" draw three --out "try$try"; do
 crowd 2 > two
 expect_exit 3 sh -c '"$0" draw two --out unwarned 2> /dev/full' "$PROGRAM"
 [ ! -e unwarned ]
+
+# Nor is one written if a note about a name that may be misspelled is lost.
+echo '2026: P1 -> P22' > misspelled
+expect_exit 3 sh -c '"$0" draw three misspelled --out unwarned 2> /dev/full' "$PROGRAM"
+[ ! -e unwarned ]
