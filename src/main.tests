@@ -63,6 +63,15 @@ test "check says what to relax when there's no draw" with scenarios {
   })
 }
 
+test "advice points to every line that gives an exclusion" with scenarios {
+  with_tool(() => {
+    write_file("more", "never: Ann -> Dee\n2026: ann->cy\n")
+    write_file("record", "2026: Ann -> Cy\n")
+    advice = run_command("check couples more record").stdout
+    expect advice.contains("  remove \"2026: Ann -> Cy\" (more:2 and record:1)\n")
+  })
+}
+
 test "wrong input exits with 2" with scenarios {
   with_tool(() => {
     write_file("typo", "\nnever: Ann -> Di\n")
