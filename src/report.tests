@@ -173,6 +173,45 @@ test "the advice is right as soon as the last draw is excluded" (
   expect_advice_works(lines)
 }
 
+// Makes an option's edits at the files and line numbers that it gives, and nowhere else.
+fn following_places(sources: [Source], option: Str) -> List<Source> {
+  sources.map(source => {
+    var text = ""
+    for index, line in source.text.lines() {
+      step = option.lines().first_where(step => {
+        step.words().any(word => word.trim_chars(punctuation) == "{source.name}:{index + 1}")
+      })
+
+      match step {
+        none => text.add("{line}\n")
+        some(words) if words.starts_with("  change ") =>
+          text.add("people:{line.cut(':').1 else panic("that's no household")}\n")
+        some(_) => {}
+      }
+    }
+
+    Source { name: source.name, text }
+  })
+}
+
+const punctuation = ascii_set("(),")
+
+test "editing just the lines that an option points to allows its draws, however untidy the files" (
+  seed: u32,
+  size: model.SampleSize,
+) {
+  sources = organizer.make_up(seed, size, max_pairings: 2 * size * size).sources
+  group = family.parse(sources)
+  if Draws.of(group.rules()).count() > 0 { return }
+
+  options = advice(group, remedies.find(size, group.exclusions)).split_text("Option ").list()
+  expect options.size > 1
+  for option in options[1..] {
+    count = Draws.of(family.parse(following_places(sources, option)).rules()).count()
+    expect count > 0 and option.contains(" allows {count.with_noun("draw")},")
+  }
+}
+
 test "the summary says when last year is missing, and which draws are too old" {
   group = family_of([
     "year: 2027",
