@@ -13,7 +13,8 @@ Build it with `stet build`, which writes tmp/main. Then try it on the family in 
     tmp/main draw examples/family.txt --out tmp/2027
 
 - `check` counts the legal draws. If there are none, it lists edits that would allow one, with those
-  that give away the fewest secrets first. The other two commands begin by doing the same.
+  that give away the fewest secrets first. Each edit has the file and line of every copy that has to
+  go. The other two commands begin by doing the same.
 - `chances` prints each pairing's chance, as an exact fraction.
 - `draw` makes a new folder that only you can open. Pass on each file in its slips/ unread. Its
   record.txt has the whole draw and its number, and `--number N` writes that same draw again from the

@@ -7,10 +7,15 @@ import ./exclusions { Exclusion, Headcount, Pairing, Rules, max_people }
 pub data Source { name: Text, text: Text }
 pub data Problem { message: Text }
 
+// A line that gives an exclusion. `place` is its file's name and its line number.
+pub data Origin { exclusion: Exclusion, place: Text }
+
 pub data Family {
   year: Year,
   names: List<Text>,
   exclusions: List<Exclusion>,
+  // Where the exclusions come from. One that's given on several lines has an origin for each.
+  origins: List<Origin>,
   // The years of the earlier draws that may not be repeated, oldest first.
   remembered: List<Year>,
   // The years of the draws that were given, but are too old to count.
@@ -47,8 +52,9 @@ pub fn parse(sources: [Source]) -> Family {
   prove are_the_recent_years(remembered, lines, year)  // This spares the prover a long search.
 
   list = exclusions_in(lines, roster, remembered)
+  origins = origins_in(lines, roster, remembered)
   strangers = strangers_in(lines, roster, remembered)
-  Family { year, names: roster.names, exclusions: list, remembered, forgotten, strangers }
+  Family { year, names: roster.names, exclusions: list, origins, remembered, forgotten, strangers }
 }
 
 // Going by the names in the files, a legal draw gives nobody a housemate, someone that they may
@@ -84,6 +90,12 @@ fn exclusions_in(lines: [Line], roster: Roster, remembered: [Year]) -> List<Excl
   }
 
   list
+}
+
+fn origins_in(lines: [Line], roster: Roster, remembered: [Year]) -> List<Origin> {
+  lines.filter_map(line => {
+    Origin { exclusion: try line.exclusion(roster, remembered), place: line.place }
+  })
 }
 
 fn Line.exclusion(self, roster: Roster, remembered: [Year]) -> Exclusion? {

@@ -53,10 +53,10 @@ test "check says what to relax when there's no draw" with scenarios {
         Any one of these options would allow a draw.
 
         Option 1 allows 2 draws, and 2 gifts couldn't be secret:
-          remove "2026: Ann -> Cy"
+          remove "2026: Ann -> Cy" (more:2)
 
         Option 2 allows 2 draws, and 2 gifts couldn't be secret:
-          remove "never: Ann -> Dee"
+          remove "never: Ann -> Dee" (more:1)
 
         """,
     }

@@ -3,7 +3,7 @@
 import random { Rng }
 import ./entries { Year }
 import ./exclusions { Exclusion, Pairing }
-import ./family { Family, Source }
+import ./family { Family, Origin, Source }
 
 pub type FamilySize = Int where 2 <= it <= 20
 
@@ -43,15 +43,18 @@ pub fn make_up(seed: u32, size: FamilySize, max_pairings: Int) -> Typed {
   for fact in others { facts.insert(rng.below(facts.size + 1), fact) }
 
   var sources: List<Source> = [Source { name: "file0", text: "" }]
+  var places = List<Text>()
   for fact in facts {
     if rng.below(8) == 0 {
       sources.push(Source { name: "file{sources.size}", text: "" })
     }
 
-    sources[sources.size - 1].text.add(line_for(edit rng, fact, names, size))
+    edit source = sources[sources.size - 1]
+    places.push("{source.name}:{source.text.count("\n") + 1}")
+    source.text.add(line_for(edit rng, fact, names, size))
   }
 
-  Typed { sources, meant: meaning(facts, names, size, year, memory) }
+  Typed { sources, meant: meaning(facts, places, names, size, year, memory) }
 }
 
 // Returns the names of the family and of one stranger.
@@ -121,30 +124,42 @@ fn line_for(edit rng: Rng, fact: Fact, names: [Name], size: Int) -> Text {
   "{gap}{label}{gap}:{gap}{value}{gap}{ending}"
 }
 
-fn meaning(facts: [Fact], names: [Name], size: Int, year: Year, memory: Int) -> Family {
-  var list = List<Exclusion>(), strangers = List<Text>()
+fn meaning(
+  facts: [Fact],
+  places: [Text],
+  names: [Name],
+  size: Int,
+  year: Year,
+  memory: Int,
+) -> Family {
+  var origins = List<Origin>(), strangers = List<Text>()
   var remembered = List<Year>(), forgotten = List<Year>()
-  for fact in facts {
+  for at, fact in facts {
+    place = places[at]
     match fact {
-      :household(members) => list.push(:household(members))
-      :barred(pairing) => list.push_unique(:barred(pairing))
+      :household(members) => origins.push(Origin { exclusion: :household(members), place })
+      :barred(pairing) => origins.push(Origin { exclusion: :barred(pairing), place })
       :drew(earlier, _) if earlier + memory < year => forgotten.push_unique(earlier)
       :drew(earlier, pairing) => {
         remembered.push_unique(earlier)
         if pairing.giver == size or pairing.recipient == size {
           strangers = [names[size].listed]
         } else {
-          list.push_unique(:repeat(earlier, pairing))
+          origins.push(Origin { exclusion: :repeat(earlier, pairing), place })
         }
       }
       :year(_) | :remember(_) | :people(_) => {}
     }
   }
 
+  var list = List<Exclusion>()
+  for origin in origins { list.push_unique(origin.exclusion) }
+
   Family {
     year,
     names: names[..size].map(name => name.listed),
     exclusions: list,
+    origins,
     remembered: remembered.sorted(),
     forgotten: forgotten.sorted(),
     strangers,

@@ -67,6 +67,11 @@ fn edit_for(group: Family, exclusion: Exclusion) -> Text {
   }
 }
 
+// An exclusion stays in force until it's gone from all of these lines.
+fn places(group: Family, exclusion: Exclusion) -> Text {
+  listing(group.origins.filter(origin => origin.exclusion == exclusion).map(origin => origin.place))
+}
+
 pub fn advice(group: Family, options: [Remedy]) -> Text {
   var text = "\nAny one of these options would allow a draw.\n"
   for index, remedy in options {
@@ -77,7 +82,9 @@ pub fn advice(group: Family, options: [Remedy]) -> Text {
     }
 
     text.add("\nOption {index + 1} allows {remedy.draw_count.with_noun("draw")}, and {secrecy}:\n")
-    for exclusion in remedy.dropped { text.add("  {edit_for(group, exclusion)}\n") }
+    for exclusion in remedy.dropped {
+      text.add("  {edit_for(group, exclusion)} ({places(group, exclusion)})\n")
+    }
   }
 
   text
