@@ -63,9 +63,9 @@ stops.
 - **The chances.** The count of legal draws is exact. The table has a row for each pairing, with its
   two names, its exact chance in lowest terms, and that as a percentage to the nearest tenth, or
   `<0.1%` or `>99.9%`. The layout and the marks "excluded" and "forced" are only tested.
-- **The warnings.** Before any slip is saved, a warning has been written to standard error for each
-  forced pairing, and for no other. If a warning or a note can't be written, the run fails and saves
-  nothing. Their words, including the names, are only tested.
+- **The warnings.** Before any slip is saved or any command succeeds, standard error has had a warning
+  for each forced pairing and no other, and a note for each unknown name in a remembered draw. If one
+  can't be written, the run fails and saves nothing. Their words, including the names, are only tested.
 - **The advice.** A family with no draw always gets at least one option, including every exclusion
   that would be enough to drop alone. Each option leaves a draw, and its counts of draws and of gifts
   that couldn't be secret are exact. Options are in order of those gifts, and then of the most

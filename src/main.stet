@@ -41,6 +41,11 @@ fn read_family(files: Files) -> Family {
     sources.size == files.size and every at, source in sources { was_read(files[at], source.text) }
   }
 
+  // Each name that may be a misspelling gets a note.
+  claim if succeeds {
+    every name in result.strangers { note_stranger(name) returned _ }
+  }
+
   var sources = List<Source>()
   for file in files {
     text = io.read_text(file.path()) catch e { fail Failure.bad_input(e.unquoted()) }
@@ -48,7 +53,7 @@ fn read_family(files: Files) -> Family {
   }
 
   group = family.parse(sources) catch problem { fail Failure.bad_input(problem.message) }
-  for name in group.strangers { print_warning(report.stranger_note(name)) }
+  for name in group.strangers { note_stranger(name) }
   group
 }
 
@@ -69,6 +74,14 @@ fn print_warning(text: Str) {
   if Stderr.write("{text}\n") is :failed(_) {
     fail Failure.write_failed("couldn't print a warning")
   }
+}
+
+fn note_stranger(name: Str) {
+  claim if succeeds {
+    any print_warning(text) returned _ { text == report.stranger_note(name) }
+  }
+
+  print_warning(report.stranger_note(name))
 }
 
 fn warn(group: Family, pairing: Pairing) {
@@ -169,7 +182,7 @@ fn draw_names(group: Family, options: DrawOptions) {
   // One number is chosen from among all the legal draws, and the slips are for that number's draw.
   spec all = draws.legal_draws(group.rules())
   claim choose_number.calls.size <= 1
-  claim before choose_number(_, count) { count == all.size }
+  claim before choose_number(asked, count) { asked == options.number and count == all.size }
   claim before papers.for_draw(_, draw, number, _) {
     any choose_number(_, _) returned chosen { chosen == number and all.get(chosen - 1) == draw }
   }
@@ -179,6 +192,7 @@ fn draw_names(group: Family, options: DrawOptions) {
     exclusions.is_legal(Rules.of(group.names.size, group.exclusions), draw)
   }
 
+  claim before survey(surveyed) { surveyed == group }
   claim before save(_, files) { survey returned _ and papers.for_draw returned files }
 
   claim before papers.for_draw(drawn_for, _, _, count) { drawn_for == group and count == all.size }
@@ -212,6 +226,10 @@ fn run(command: Command) {
   claim if succeeds and command is :chances(_) {
     any report.chances returned table { print(table) returned _ }
   }
+
+  // Every command gives the count and the warnings for the family that it read.
+  claim if succeeds { survey returned _ }
+  claim before survey(group) { read_family returned group }
 
   // If a warning or a note is lost, nothing is saved and the run fails.
   claim before save(_, _) { no_warning_was_lost() }
