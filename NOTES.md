@@ -3,8 +3,16 @@
 ## Open questions
 - **Should a forced pairing stop the draw?** The spec asks for a warning, so `draw` warns and goes on.
 - **Is a secret given away if someone can work it out from their own slip?** With three people, each
-  slip settles the whole draw. The spec speaks only of pairings that the exclusions force, so only
-  those get a warning.
+  slip settles the whole draw, and with two couples it settles the partner's gift. The spec speaks
+  only of pairings that the exclusions force, so only those get a warning.
+- **Are earlier draws still secret from the organizer?** `chances` marks their pairings as excluded,
+  and advice quotes them. Hiding them would mean leaving out chances and advice that the spec asks for.
+- **Should a doubtful earlier draw stop this one?** An unknown name, even `O’Neil` for `O'Neil`, gets a
+  note, and its pairing may repeat. A year that leaves out a giver, or has `Ann -> Ann`, gets no note.
+  Refusing them would catch slips of the hand, but people do join and leave.
+- **Should a name that looks like several be refused?** Only `,` separates names, so `Ann and Bob` and
+  `李雷，韩梅梅` are each one person. So is `Kid # 1, Kid # 2`, which reads as Kid and a comment. Only
+  the summary's count and list of people show it.
 - **What is "last year" if the family skipped a year?** It goes by the calendar, so an older draw
   may repeat unless `remember:` reaches back to it. The summary says so whenever that happens.
 - **How many is "about sixteen"?** Up to 20 are accepted. That's the most whose draws can always be
@@ -26,7 +34,8 @@
   they're listed. So reordering the people renumbers the draws.
 - A person is listed once, so that two people who share a name aren't taken for one. Someone who has
   two homes needs `never:` lines for the second.
-- A name can't start with a dot, or have a control character or any of `# , : / \ < >`.
+- A name can't start with a dot, or have a control character or any of `# , : / \ < >`. One that's too
+  long for a file's name passes `check`, and `draw` then fails and saves nothing.
 - A line ends with LF or CR LF. Any other line or page break in the middle of one is refused, so that
   a comment can't hide the exclusion that seems to be on the next line.
 - An unknown name in a `never:` line is an error. In a remembered draw it only gets a note, since that

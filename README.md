@@ -21,10 +21,13 @@ Build it with `stet build`, which writes tmp/main. Then try it on the family in 
   same files.
 
 Each command takes several files, and reads them as one. So next year, change the `year:` line and
-name record.txt after the family's file. The organizer never has to see who drew whom.
+name record.txt after the family's file. The organizer needn't open it, but `chances` and advice show
+earlier pairings, and a warning can let them be worked out.
 
 The exit code is 0 for success, even with warnings, 1 if there's no legal draw, 2 for wrong input, and
 3 if something couldn't be written. Warnings go to standard error, and if they can't, nothing is drawn.
+A closed pipe, as with `| head`, ends the command with 141. If `draw` loses only its last lines of
+output, the draw has been saved, so look for the folder before you draw again.
 
 ## The family's file
 
@@ -69,7 +72,8 @@ stops.
 - **The advice.** A family with no draw always gets at least one option, including every exclusion
   that would be enough to drop alone. Each option leaves a draw, and its counts of draws and of gifts
   that couldn't be secret are exact. Options are in order of those gifts, and then of the most
-  important exclusion that they drop. Putting them into words, as edits to the files, is only tested.
+  important exclusion that they drop. Putting them into words, as edits to the files, is only tested,
+  and so are their line numbers.
 - **The slips and the record.** Each slip is filed under its giver's name, and names their recipient
   and no third person. Neither its file's name nor its size depends on the recipient. The record has
   the draw's number and a line for each gift, under this year. That those lines read back as next
