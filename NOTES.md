@@ -1,22 +1,8 @@
 # Notes
 
 ## Open questions
-- **Should a forced pairing stop the draw?** The spec asks for a warning, so `draw` warns and goes on.
-- **Is a secret given away if someone can work it out from their own slip?** With three people, each
-  slip settles the whole draw, and with two couples it settles the partner's gift. The spec speaks
-  only of pairings that the exclusions force, so only those get a warning.
-- **Are earlier draws still secret from the organizer?** `chances` marks their pairings as excluded,
-  and advice quotes them. Hiding them would mean leaving out chances and advice that the spec asks for.
-- **Should a doubtful earlier draw stop this one?** An unknown name, even `O’Neil` for `O'Neil`, gets a
-  note, and its pairing may repeat. A year that leaves out a giver, or has `Ann -> Ann`, gets no note.
-  Refusing them would catch slips of the hand, but people do join and leave.
-- **Should a name that looks like several be refused?** Only `,` separates names, so `Ann and Bob` and
-  `李雷，韩梅梅` are each one person. So is `Kid # 1, Kid # 2`, which reads as Kid and a comment. Only
-  the summary's count and list of people show it.
-- **What is "last year" if the family skipped a year?** It goes by the calendar, so an older draw
-  may repeat unless `remember:` reaches back to it. The summary says so whenever that happens.
-- **How many is "about sixteen"?** Up to 20 are accepted. That's the most whose draws can always be
-  numbered in 64 bits.
+- **Is `Kid # 1, Kid # 2` worth a note?** It reads as Kid and a comment, which can't be told from a
+  real comment. Only the summary's count and list of people show it.
 
 ## Rules that must always hold
 1. Everyone gives once and receives once.
@@ -27,9 +13,21 @@
 6. "No draw exists" is said only when it's true, and relaxing what's suggested does allow a draw.
 7. A slip tells only its own giver's secret, and a draw that's been written is never replaced or left
    half written.
+8. The organizer is warned of every gift that another giver could work out from their own slip, and
+   those warnings name no other.
+9. No warning or note depends on which draw was picked.
+10. Every warning and note is printed before anything is saved, and if one can't be, nothing is.
 
 ## Other rules that a user would notice
 - Two people may draw each other.
+- A warning never stops the draw.
+- Ann could work out Bob's gift if it isn't forced, and there's someone she can draw such that Bob has
+  the same recipient in every legal draw where she draws them. Each such giver gets one warning, after
+  those of forced pairings. Both follow the order that people are listed in, and it names no recipient.
+- Earlier years' pairings aren't secret from the organizer, since those presents have been opened.
+- Last year goes by the calendar. If the family skipped a year, an older draw may repeat unless
+  `remember:` reaches back to it, and the summary says so.
+- Twenty people is the most, and with a legal draw they take under two seconds.
 - Draws are numbered from 1, in dictionary order of their recipients, with people in the order that
   they're listed. So reordering the people renumbers the draws.
 - A person is listed once, so that two people who share a name aren't taken for one. Someone who has
@@ -40,6 +38,11 @@
   a comment can't hide the exclusion that seems to be on the next line.
 - An unknown name in a `never:` line is an error. In a remembered draw it only gets a note, since that
   person may have left.
+- A `never:` line or an earlier draw of any year is refused if it has the same person on both sides.
+- In each remembered year, a family member who receives but doesn't give gets a note, and so does one
+  who gives but doesn't receive. A line counts even if the name at its other end is unknown.
+- A name with the word `and` between spaces, or any of `& ; ， 、`, is one person, since a couple may
+  take part as one. A family member who has such a name gets a note.
 - A year has four digits, and a draw that's supplied has to be from before this one's.
 - Advice offers each exclusion that's enough alone, and each remembered year that's enough as a whole.
   If no one exclusion is enough, it also offers a set. It would rather give up older draws than newer
