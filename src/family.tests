@@ -51,6 +51,10 @@ test "an accent matches however it was typed" {
     == [repeat(2026, 0, 1)]
 }
 
+test "a curly apostrophe doesn't let last year's pairing repeat" {
+  expect read("{three}people: O'Neil\n2026: Ann -> O’Neil").exclusions == [repeat(2026, 0, 3)]
+}
+
 test "a name that was pasted with a no-break or zero-width space is the same person" {
   expect read("{three}people: Mary Jo\n2026: Mary\u{a0}Jo -> Ann").exclusions
     == [repeat(2026, 3, 0)]
