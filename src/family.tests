@@ -85,8 +85,27 @@ test "no spacing or invisible character makes a new person" {
   }
 }
 
+// Each piece of a name has an apostrophe before it, which the two spellings choose separately.
+test "whichever apostrophes a name is typed with, every kind of line means the same person" (
+  pieces: List<(u8, Bool, Bool)>,
+) {
+  var listed = "D", typed = "d"
+  for (letter, is_listed_curly, is_typed_curly) in pieces.first_items(8) {
+    rest = ["", "Arcy", " ", "\u{e9}"][letter % 4]
+    listed.add("{if is_listed_curly { "’" } else { "'" }}{rest}")
+    typed.add("{if is_typed_curly { "’" } else { "'" }}{rest}")
+  }
+
+  start = "{three}people: {listed}\n"
+  family = read("{start}2026: Ann -> {typed}\n2026: {typed} -> Bob\nnever: Cy -> {typed}")
+  expect family.names[3] == listed.trim()
+  expect family.exclusions
+    == [repeat(2026, 0, 3), repeat(2026, 3, 1), :barred(Pairing { giver: 2, recipient: 3 })]
+  expect refusal("{start}household: {typed}").contains("is listed twice")
+}
+
 test "names that look different are different people, and keep their spelling" {
-  names: List<Text> = ["Jo Ann", "Joann", "Zoe", "Zo\u{eb}", "علی\u{200c}رضا"]
+  names: List<Text> = ["Jo Ann", "Joann", "Jo’ann", "Zoe", "Zo\u{eb}", "علی\u{200c}رضا"]
   expect read("year: 2027\npeople: {names.join(", ")}").names == names
 }
 

@@ -64,7 +64,7 @@ fn cast(edit rng: Rng, size: Int) -> List<Name> {
     Name { listed: "Anna", variant: "anna" },
     Name { listed: "Zo\u{eb}", variant: "ZOE\u{308}" },
     Name { listed: "Zoe", variant: "zoe" },
-    Name { listed: "Mary-Jo O'Neil", variant: "mary-jo o'neil" },
+    Name { listed: "Mary-Jo O'Neil", variant: "mary-jo o’neil" },
     Name { listed: "李雷", variant: "李雷" },
     Name { listed: "Never-", variant: "never-" },
   ]
