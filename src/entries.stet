@@ -92,8 +92,8 @@ fn parse_name(text: Str) -> Text {
 }
 
 // Names with the same key mean the same person. It ignores case, and what a reader wouldn't notice:
-// invisible characters, the kind of gap between words, and how an accent was typed.
+// invisible characters, the kind of gap between words, and how an accent or apostrophe was typed.
 pub fn name_key(name: Str) -> Text {
   visible = unicode.split_where(name, unicode.is_default_ignorable).join("")
-  unicode.name_key(unicode.words(visible).join(" "))
+  unicode.name_key(unicode.words(visible).join(" ").replace("’", "'"))
 }
