@@ -87,6 +87,18 @@ test "wrong input exits with 2" with scenarios {
   })
 }
 
+test "every command refuses a name that's too long for its slip" with scenarios {
+  with_tool(() => {
+    write_file("more", "\npeople: {"é".repeat(126)}\n")
+    for command in ["check", "chances", "draw --out xmas"] {
+      expect run_command("{command} couples more") == CommandResult {
+        exit_code: 2,
+        stderr: "giftdraw: more:2: a name is too long. It can have at most 251 bytes\n",
+      }
+    }
+  })
+}
+
 test "chances lists every pairing, even one that's allowed but in no draw" with scenarios {
   with_tool(() => {
     write_file("history", "2026: Ann -> Cy\n")
