@@ -1,7 +1,7 @@
 // Words the files that a draw leaves: a slip for each giver, and a record for next year.
 //
 // A listing of the folder shows each file's size, so no size depends on who drew whom.
-import ./family { Family }
+import ./family { Family, Source }
 
 pub data Paper { path: Text, text: Text }
 
@@ -57,6 +57,13 @@ pub fn slip(group: Family, giver: Int, recipient: Int) -> Paper {
 pub proof fn a_slip_looks_the_same_from_outside(group: Family, giver: Int, one: Int, other: Int) {
   claim if slip(group, giver, one) returns first and slip(group, giver, other) returns second {
     first.path == second.path and first.text.size == second.text.size
+  }
+}
+
+// Whatever files are accepted, a slip's file name fits in the 255 bytes that a file system allows.
+pub proof fn a_slip_has_room_for_its_name(sources: [Source], giver: Int, recipient: Int) {
+  claim if family.parse(sources) returns group and slip(group, giver, recipient) returns paper {
+    paper.path.size <= "slips/".size + 255
   }
 }
 
