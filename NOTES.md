@@ -32,8 +32,8 @@
   they're listed. So reordering the people renumbers the draws.
 - A person is listed once, so that two people who share a name aren't taken for one. Someone who has
   two homes needs `never:` lines for the second.
-- A name can't start with a dot, or have a control character or any of `# , : / \ < >`. One that's too
-  long for a file's name passes `check`, and `draw` then fails and saves nothing.
+- A name can't start with a dot, or have a control character or any of `# , : / \ < >`. A family member's
+  has at most 251 bytes as it's listed, so that it can name their slip's file.
 - A line ends with LF or CR LF. Any other line or page break in the middle of one is refused, so that
   a comment can't hide the exclusion that seems to be on the next line.
 - An unknown name in a `never:` line is an error. In a remembered draw it only gets a note, since that

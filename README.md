@@ -76,9 +76,9 @@ stops.
   important exclusion that they drop. Putting them into words, as edits to the files, is only tested,
   and so are their line numbers.
 - **The slips and the record.** Each slip is filed under its giver's name, and names their recipient
-  and no third person. Neither its file's name nor its size depends on the recipient. The record has
-  the draw's number and a line for each gift, under this year. That those lines read back as next
-  year's exclusions is only tested.
+  and no third person. Its file's name fits in 255 bytes, and neither that name nor its size depends
+  on the recipient. The record has the draw's number and a line for each gift, under this year. That
+  those lines read back as next year's exclusions is only tested.
 - **The save.** A `draw` that exits with 0 has saved one folder, at `--out`, with a file for each slip
   and for the record. It doesn't say so any sooner, and no other command writes a file. The proof
   stops at the library's report of success. What the files on the disk hold is only tested.

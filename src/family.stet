@@ -4,6 +4,9 @@ part meaning, proofs/reading
 import ./entries { Entry, Memory, Year }
 import ./exclusions { Exclusion, Headcount, Pairing, Rules, max_people }
 
+// A slip's file is named after its giver, with ".txt", and a file's name has at most 255 bytes.
+const max_name_bytes = 251
+
 pub data Source { name: Text, text: Text }
 pub data Problem { message: Text }
 
@@ -37,6 +40,10 @@ fn Line.problem(self, message: Str) -> Problem { Problem { message: "{@place}: {
 pub fn parse(sources: [Source]) -> Family {
   claim if succeeds {
     parse_lines(sources) returns lines and is_described_by(result, lines)
+  }
+
+  claim if succeeds {
+    every name in result.names { name.size <= max_name_bytes }
   }
 
   lines = parse_lines(sources)
@@ -218,6 +225,7 @@ fn earlier_years(lines: [Line], year: Year) -> List<Year> {
 // The people in order, and their positions by `entries.name_key`.
 type Roster { names: List<Text> = [], positions: Map<Text, Int> = Map() }
   claim every person, name in @names { @positions.get(entries.name_key(name)) == person }
+  claim every name in @names { name.size <= max_name_bytes }
   claim every key, person in @positions {
     0 <= person < @names.size and entries.name_key(@names[person]) == key
   }
@@ -240,6 +248,10 @@ fn Roster.of(lines: [Line]) -> Roster {
 
 fn Roster.add(edit self, name: Str, line: Line) {
   claim if succeeds { @names == old @names + [name] }
+
+  if name.size > max_name_bytes {
+    fail line.problem("a name is too long. It can have at most {max_name_bytes} bytes")
+  }
 
   if @find(name) is not none {
     fail line.problem("{name} is listed twice. If they're two people, give them different names")

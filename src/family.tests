@@ -157,6 +157,18 @@ test "a family has from two to twenty people" {
   expect refusal(crowd(21)) == "f:22: a draw can have at most 20 people"
 }
 
+test "only a member's name, as it's listed, has to fit in 251 bytes" {
+  longest = "O'{"n".repeat(249)}"
+  expect read("{three}people:  {longest}  # a comment").names[3] == longest
+  expect refusal("{three}{each("people", "household")}: Dee, {longest}n")
+    == "f:3: a name is too long. It can have at most 251 bytes"
+
+  respelled = longest.replace("'", "’")
+  expect read("{three}people: {longest}\n2026: Ann -> {respelled}").exclusions
+    == [repeat(2026, 0, 3)]
+  expect read("{three}2026: Ann -> {longest}n").strangers == ["{longest}n"]
+}
+
 test "a damaged file is read or refused, and never crashes" (position: u16, damage: Text) {
   text = "{three}household: Dee, Eve\nremember: 2\nnever: Ann -> Cy\n2026: Ann -> Bob\n"
   at = Int(position) % text.size

@@ -55,6 +55,12 @@ number=$(sed -n 's/^# Draw number \([0-9]*\) of.*/\1/p' xmas/record.txt)
 expect_exit 0 "$PROGRAM" draw largest --out again --number "$number"
 diff -r xmas again
 
+# The longest name that's accepted has room on a real disk.
+longest=$(printf '%0251d' 0)
+{ crowd 2; echo "people: $longest"; } > wordy
+expect_exit 0 "$PROGRAM" draw wordy --out roomy
+[ -s "roomy/slips/$longest.txt" ]
+
 # A fair command misses one of these two draws in 60 tries less than once in 10^17 runs.
 crowd 3 > three
 for try in $(seq 60); do expect_exit 0 "$PROGRAM" draw three --out "try$try"; done
