@@ -157,6 +157,14 @@ test "draw writes the slips and the record, and prints no secret" with scenarios
   })
 }
 
+test "an escape in a file's or a folder's name doesn't reach the terminal" with scenarios {
+  with_tool(() => {
+    write_file("a\u{1b}[2J", "never: Ann -> Cy\nnever: Ann -> Dee\n")
+    expect run_command("check couples 'a\u{1b}[2J'").stdout.contains(`(a\x1b[2J:1)`)
+    expect run_command("draw couples --out 'b\u{1b}[2J'").stdout.contains(`in b\x1b[2J/slips.`)
+  })
+}
+
 test "a random number is one choice among all of them" {
   Random.below.answer_next(0)
   expect choose_number(none, 44) == 1
