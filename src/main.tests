@@ -165,6 +165,39 @@ test "an escape in a file's or a folder's name doesn't reach the terminal" with 
   })
 }
 
+// Returns all that's printed by runs which have this name in each of their paths.
+fn output_naming(name: Str) -> Text {
+  write_file("{name}.fine", couples)
+  write_file("{name}.stuck", "never: Ann -> Cy\nnever: Ann -> Dee\n")
+  var output = ""
+  for command in ["check", "chances", "draw --out '{name}.out'"] {
+    output.add(run_command("{command} '{name}.fine' '{name}.stuck'").stdout)
+    output.add(run_command("{command} '{name}.fine'").stdout)
+  }
+
+  output
+}
+
+test "whatever control characters a path has, every command shows it as an error does"
+    with scenarios {
+  var name = "a"
+  for code in 1..=0xffff {
+    if Char.of(u32(code)) is some(char) and char.is_unsafe_to_print() { name.push_char(char) }
+  }
+
+  with_tool(() => {
+    write_file(name, "nonsense")
+    shown = run_command("check '{name}'").stderr.trim_prefix("giftdraw: ").cut_text(":1: ").0
+    expect not shown.chars.any(char => char.is_unsafe_to_print() and char != '\t')
+    expect output_naming(name) == output_naming("plain").replace("plain", shown)
+  })
+}
+
+test "a path with no control characters is printed as it is" with scenarios {
+  name = each(`"Zoë’s" \ 李`, `{"a"}`)
+  with_tool(() => expect output_naming(name) == output_naming("plain").replace("plain", name))
+}
+
 test "a random number is one choice among all of them" {
   Random.below.answer_next(0)
   expect choose_number(none, 44) == 1
