@@ -49,4 +49,6 @@
   ones, then `never:` lines, and households last.
 - `draw` refuses a folder that exists, even an empty one, and doesn't make the folders above it. It
   never prints the draw's number.
+- Control characters in a file's or a folder's name are printed as escapes, such as `\x1b`. A tab is
+  left as it is, as in an error about a line.
 - A percentage is shown as 0.0% or 100.0% only if that's exact.

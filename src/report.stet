@@ -1,6 +1,7 @@
 // Words what the organizer is told.
 part chances
 
+import system
 import unicode
 import ./draws { Draws }
 import ./entries { Year }
@@ -13,6 +14,10 @@ fn listing(items: [Text]) -> Text {
   if items.size < 2 { return items.join("") }
   "{items[..items.size - 1].join(", ")} and {items[items.size - 1]}"
 }
+
+// Escapes the control characters in a file's or a folder's name, as the error messages do. The
+// leading space stops `unquoted_line` from also escaping a name that begins like JSON.
+fn escaped(path: Str) -> Text { "{system.unquoted_line(" {path}")}".trim_prefix(" ") }
 
 fn years(list: [Year]) -> Text { listing(list.map(year => "{year}")) }
 
@@ -69,7 +74,8 @@ fn edit_for(group: Family, exclusion: Exclusion) -> Text {
 
 // An exclusion stays in force until it's gone from all of these lines.
 fn places(group: Family, exclusion: Exclusion) -> Text {
-  listing(group.origins.filter(origin => origin.exclusion == exclusion).map(origin => origin.place))
+  origins = group.origins.filter(origin => origin.exclusion == exclusion)
+  listing(origins.map(origin => escaped(origin.place)))
 }
 
 pub fn advice(group: Family, options: [Remedy]) -> Text {
@@ -94,8 +100,8 @@ pub fn advice(group: Family, options: [Remedy]) -> Text {
 pub fn handout(group: Family, folder: Str) -> Text {
   """
 
-    Wrote {group.size()} slips in {folder}/slips. Pass each one on unread.
-    Keep {folder}/record.txt unread too, and add it to the files next year.
+    Wrote {group.size()} slips in {escaped(folder)}/slips. Pass each one on unread.
+    Keep {escaped(folder)}/record.txt unread too, and add it to the files next year.
 
     """
 }
