@@ -43,7 +43,7 @@ output, the draw has been saved, so look for the folder before you draw again.
 The file is UTF-8, and `#` starts a comment. After other text it needs a space next, so that a name
 such as `Kid #1` is refused and not cut short. Names match whatever their case, except that Turkish
 İ and ı don't match i and I. Invisible characters and extra spaces don't make a different name, and
-the apostrophes ' and ’ match.
+the apostrophes ' and ’ match. A line with the same person on both sides of its `->` is refused.
 
 Sixteen people take under a second to count or draw, and a second or two to get advice on hundreds of
 exclusions. Each further person doubles that: twenty take a quarter of a second to count, and about

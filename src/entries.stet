@@ -20,6 +20,7 @@ pub table Mistake | message: Str {
   bad_year        | "expected a year, such as 2027"
   bad_memory      | "expected a number of years, 1 or more"
   bad_pairing     | "expected a giver and a recipient, as in Ann -> Bob"
+  same_person     | "the giver and the recipient are the same person"
   odd_line_break  | "there's an unusual line break here. Save the file with Unix or Windows line endings"
   hash_in_name    | "a name can't have a #. If this one starts a comment, put a space after it"
   missing_name    | "a name is missing"
@@ -74,7 +75,9 @@ fn parse_names(text: Str) -> List<Text> { text.split(',').map(name => parse_name
 
 fn parse_pairing(text: Str) -> (Text, Text) {
   (giver, some(recipient)) = text.cut_text("->") else fail Mistake.bad_pairing
-  (parse_name(giver), parse_name(recipient))
+  names = (parse_name(giver), parse_name(recipient))
+  if name_key(names.0) == name_key(names.1) { fail Mistake.same_person }
+  names
 }
 
 // A name has to be safe to print, to name a slip's file, and to read back from a draw's record.

@@ -54,7 +54,9 @@ test "any name that's accepted reads back from a pairing" (text: Text) {
   entry = parse("people: {text}") catch _ { return }
   some(:people(names)) = entry else panic("the line lists people")
   for name in names {
-    expect parse("2026: {name} -> {name}") == :drew(2026, name, name)
+    expect parse("2026: {name} -> {name}2") == :drew(2026, name, "{name}2")
+    expect parse("2026: {name}2 -> {name}") == :drew(2026, "{name}2", name)
+    expect parse("{each("never", "2026")}: {name} -> {name}") fails :same_person
   }
 }
 

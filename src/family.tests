@@ -137,6 +137,13 @@ test "a mistake is refused, with its line" {
   expect refusal("") == "the year of this draw is missing: add a line such as year: 2027"
 }
 
+test "a line with the same person on both sides is refused, whatever its year or spelling" {
+  label = each("never", "2026", "1999")
+  pairing = each("Ann -> ann", "O'Neil -> O’Neil", "Ann -> A\u{200b}nn", "Stranger -> Stranger")
+  expect refusal("{three}people: O'Neil\n{label}: {pairing}")
+    == "f:4: the giver and the recipient are the same person"
+}
+
 test "a # in a name doesn't leave the rest of the household out" {
   expect refusal("{three}household: Kid #1, Kid #2")
     == "f:3: a name can't have a #. If this one starts a comment, put a space after it"

@@ -87,8 +87,10 @@ fn homes(edit rng: Rng, size: Int) -> List<Fact> {
   facts
 }
 
-fn any_pairing(edit rng: Rng, size: Int) -> Pairing {
-  Pairing { giver: rng.below(size), recipient: rng.below(size) }
+// Returns a pairing of two different people.
+pub fn any_pairing(edit rng: Rng, size: Int) -> Pairing {
+  giver = rng.below(size)
+  Pairing { giver, recipient: (giver + 1 + rng.below(size - 1)) % size }
 }
 
 fn one_of(edit rng: Rng, choices: [Text]) -> Text { choices[rng.below(choices.size)] }

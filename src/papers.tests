@@ -49,9 +49,10 @@ fn expect_record_reads_back(group: Family, draw: [Int]) {
   })
 }
 
+// Returns an order in which nobody has themselves.
 fn shuffled(size: Int, seed: u32) -> List<Int> {
   var rng = random.new(seed), order = List.filled_by(size, person => person)
-  rng.shuffle(edit order)
+  while any giver, recipient in order { giver == recipient } { rng.shuffle(edit order) }
   order
 }
 

@@ -149,9 +149,10 @@ test "following any option allows the draws that it promises" (
   var lines: List<Text> = ["year: 2027", "remember: {remember}"]
   lines.push("household: {names.first_items(housemates).join(", ")}")
   for name in names.last_items(max(size - housemates, 0)) { lines.push("people: {name}") }
-  for (years_ago, giver, recipient) in pairings {
+  for (years_ago, giver, steps) in pairings {
     label = if years_ago is some(years) { "{2027 - years}" } else { "never" }
-    lines.push("{label}: P{Int(giver) % size} -> P{Int(recipient) % size}")
+    recipient = Int(giver) + 1 + Int(steps) % (size - 1)
+    lines.push("{label}: P{Int(giver) % size} -> P{recipient % size}")
   }
 
   if count_for(lines) == 0 { expect_advice_works(lines) }
@@ -167,7 +168,8 @@ test "the advice is right as soon as the last draw is excluded" (
   for person in 2..size { lines.push("people: P{person}") }
   while count_for(lines) > 0 {
     label = if rng.below(4) == 0 { "never" } else { "{2024 + rng.below(3)}" }
-    lines.push("{label}: P{rng.below(size)} -> P{rng.below(size)}")
+    pairing = organizer.any_pairing(edit rng, size)
+    lines.push("{label}: P{pairing.giver} -> P{pairing.recipient}")
   }
 
   expect_advice_works(lines)
