@@ -45,6 +45,16 @@ such as `Kid #1` is refused and not cut short. Names match whatever their case, 
 İ and ı don't match i and I. Invisible characters and extra spaces don't make a different name, and
 the apostrophes ' and ’ match. A line with the same person on both sides of its `->` is refused.
 
+Some slips of the hand get a note on standard error, and the command goes on:
+
+- A name in a remembered draw isn't in the family.
+- In a remembered year, a family member receives but doesn't give, or gives but doesn't receive. A
+  line with an unknown name at its other end still counts. Someone in none of that year's lines gets
+  no note, since they may be new. So nothing shows that both lines are missing for two people who drew
+  each other, or all those of a longer circle. Nor does anything show that two recipients were
+  swapped, or a mistake in a year that's too old to count. A line that you removed on purpose, as the
+  advice may suggest, gets these notes too.
+
 Sixteen people take under a second to count or draw, and a second or two to get advice on hundreds of
 exclusions. Each further person doubles that: twenty take a quarter of a second to count, and about
 half a minute for such advice.

@@ -13,6 +13,10 @@ pub data Problem { message: Text }
 // A line that gives an exclusion. `place` is its file's name and its line number.
 pub data Origin { exclusion: Exclusion, place: Text }
 
+// A gift from or to one family member, in one year.
+pub data Gift { year: Year, side: Side, person: Int }
+pub type Side = from | to
+
 pub data Family {
   year: Year,
   names: List<Text>,
@@ -25,6 +29,8 @@ pub data Family {
   forgotten: List<Year>,
   // The names in the remembered draws that aren't in the family: they've left or are misspelled.
   strangers: List<Text>,
+  // The gifts that a remembered draw lacks, though it has that person on the other side.
+  missing_gifts: List<Gift>,
 } where 2 <= names.size <= max_people
 
 pub fn Family.size(self) -> Headcount { @names.size }
@@ -61,7 +67,17 @@ pub fn parse(sources: [Source]) -> Family {
   list = exclusions_in(lines, roster, remembered)
   origins = origins_in(lines, roster, remembered)
   strangers = strangers_in(lines, roster, remembered)
-  Family { year, names: roster.names, exclusions: list, origins, remembered, forgotten, strangers }
+  missing_gifts = gifts_missing_from(lines, roster, remembered)
+  Family {
+    year,
+    names: roster.names,
+    exclusions: list,
+    origins,
+    remembered,
+    forgotten,
+    strangers,
+    missing_gifts,
+  }
 }
 
 // Going by the names in the files, a legal draw gives nobody a housemate, someone that they may
@@ -138,6 +154,38 @@ fn strangers_in(lines: [Line], roster: Roster, remembered: [Year]) -> List<Text>
   }
 
   strangers
+}
+
+fn gifts_in(lines: [Line], roster: Roster) -> Set<Gift> {
+  claim every gift: Gift { result.has(gift) == has_gift(lines, roster.names, gift) }
+
+  var gifts = Set<Gift>()
+  for at, line in lines {
+    invariant every gift: Gift { gifts.has(gift) == has_gift(lines[..at], roster.names, gift) }
+
+    :drew(year, giver, recipient) = line.entry else continue
+    if roster.find(giver) is some(person) { gifts.add(Gift { year, side: :from, person }) }
+    if roster.find(recipient) is some(person) { gifts.add(Gift { year, side: :to, person }) }
+  }
+
+  gifts
+}
+
+fn gifts_missing_from(lines: [Line], roster: Roster, remembered: [Year]) -> List<Gift> {
+  claim are_the_missing_gifts(result, lines, roster.names, remembered)
+
+  gifts = gifts_in(lines, roster)
+  var missing = List<Gift>()
+  for year in remembered {
+    for person in 0..roster.names.size {
+      given = Gift { year, side: :from, person }
+      received = Gift { year, side: :to, person }
+      if gifts.has(received) and not gifts.has(given) { missing.push(given) }
+      if gifts.has(given) and not gifts.has(received) { missing.push(received) }
+    }
+  }
+
+  missing
 }
 
 fn parse_lines(sources: [Source]) -> List<Line> {

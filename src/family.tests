@@ -46,6 +46,20 @@ test "a stranger in a remembered draw is noted" {
   expect family.exclusions.is_empty()
 }
 
+test "each remembered year is searched for missing gifts by itself, and no older one is" {
+  history = "2026: Bob -> Ann\n2025: ann -> Bob\n2024: Cy -> Ann\nnever: Ann -> Cy"
+  expect read("{three}remember: 2\n{history}").missing_gifts == [
+    Gift { year: 2025, side: :to, person: 0 },
+    Gift { year: 2025, side: :from, person: 1 },
+    Gift { year: 2026, side: :from, person: 0 },
+    Gift { year: 2026, side: :to, person: 1 },
+  ]
+}
+
+test "a gift from or to a stranger isn't missing" {
+  expect read("{three}2026: Ann -> Dee\n2026: Eve -> Ann").missing_gifts.is_empty()
+}
+
 test "an accent matches however it was typed" {
   expect read("year: 2027\npeople: Zo\u{eb}, Al\n2026: Zoe\u{308} -> Al").exclusions
     == [repeat(2026, 0, 1)]

@@ -6,7 +6,7 @@ import system
 import unix { Stderr }
 import ./draws { Draws }
 import ./exclusions { Pairing, Rules }
-import ./family { Family, Source }
+import ./family { Family, Gift, Source }
 import ./papers { Paper }
 import ./remedies
 import ./report
@@ -46,6 +46,15 @@ fn read_family(files: Files) -> Family {
     every name in result.strangers { note_stranger(name) returned _ }
   }
 
+  // So does each gift that an earlier draw lacks, and no other.
+  claim if succeeds {
+    every gift in result.missing_gifts { note_missing_gift(gift: gift) returned _ }
+  }
+
+  claim before note_missing_gift(noted, gift) {
+    family.parse returned noted and noted.missing_gifts.has(gift)
+  }
+
   var sources = List<Source>()
   for file in files {
     text = io.read_text(file.path()) catch e { fail Failure.bad_input(e.unquoted()) }
@@ -54,6 +63,7 @@ fn read_family(files: Files) -> Family {
 
   group = family.parse(sources) catch problem { fail Failure.bad_input(problem.message) }
   for name in group.strangers { note_stranger(name) }
+  for gift in group.missing_gifts { note_missing_gift(group, gift) }
   group
 }
 
@@ -82,6 +92,14 @@ fn note_stranger(name: Str) {
   }
 
   print_warning(report.stranger_note(name))
+}
+
+fn note_missing_gift(group: Family, gift: Gift) {
+  claim if succeeds {
+    any print_warning(text) returned _ { text == report.missing_gift_note(group, gift) }
+  }
+
+  print_warning(report.missing_gift_note(group, gift))
 }
 
 fn warn(group: Family, pairing: Pairing) {

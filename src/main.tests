@@ -32,10 +32,37 @@ test "check warns of forced pairings, and notes a stranger" with scenarios {
         """,
       stderr: """
         note: Bobb is in an earlier draw but not in the family. If that's a misspelling, a pairing could repeat.
+        note: 2026 has no gift to Ann. If a line is missing, a pairing could repeat.
         warning: the exclusions force Ann to give to Dee, so that gift can't be secret.
         warning: the exclusions force Bob to give to Cy, so that gift can't be secret.
 
         """,
+    }
+  })
+}
+
+test "a mistyped earlier draw gets notes, but not for someone who may be new" with scenarios {
+  with_tool(() => {
+    write_file(
+      "typo",
+      """
+        year: 2027
+        people: Ann, Bob, Cy, Dee, Eve, Gus
+        2026: Ann -> Bob
+        2026: Bob -> Cy
+        2026: Bob -> Dee
+        2026: Dee -> Eve
+        2026: Eve -> Ann
+        """,
+    )
+    expect run_command("check typo") == CommandResult {
+      stdout: """
+        6 people in 2027: Ann, Bob, Cy, Dee, Eve and Gus.
+        Nobody may repeat a pairing from 2026.
+        There are 90 legal draws.
+
+        """,
+      stderr: "note: 2026 has no gift from Cy. If a line is missing, a pairing could repeat.\n",
     }
   })
 }
@@ -57,6 +84,11 @@ test "check says what to relax when there's no draw" with scenarios {
 
         Option 2 allows 2 draws, and 2 gifts couldn't be secret:
           remove "never: Ann -> Dee" (more:1)
+
+        """,
+      stderr: """
+        note: 2026 has no gift to Ann. If a line is missing, a pairing could repeat.
+        note: 2026 has no gift from Cy. If a line is missing, a pairing could repeat.
 
         """,
     }

@@ -9,6 +9,7 @@ spec fn is_described_by(group: Family, lines: [Line]) -> Bool {
     and loses_nothing(group.exclusions, lines, group.names, group.remembered)
     and invents_nothing(group.exclusions, lines, group.names, group.remembered)
     and notes_strangers(group.strangers, lines, group.names, group.remembered)
+    and are_the_missing_gifts(group.missing_gifts, lines, group.names, group.remembered)
 }
 
 spec fn are_the_recent_years(remembered: [Year], lines: [Line], year: Year) -> Bool {
@@ -59,6 +60,35 @@ spec fn notes_strangers(
       (is_in_family(names, giver) or strangers.has(giver))
         and (is_in_family(names, recipient) or strangers.has(recipient))
     }
+  }
+}
+
+// A line of that year has the person on that side, whoever is on the other.
+spec fn has_gift(lines: [Line], names: [Text], gift: Gift) -> Bool {
+  any line in lines {
+    line.entry is :drew(year, giver, recipient)
+      and year == gift.year
+      and is_named(names, gift.person, if gift.side is :from { giver } else { recipient })
+  }
+}
+
+// A gift is missing if its year is remembered, and has that person only on the other side.
+spec fn are_the_missing_gifts(
+  missing: [Gift],
+  lines: [Line],
+  names: [Text],
+  remembered: [Year],
+) -> Bool {
+  opaque
+
+  every gift: Gift {
+    missing.has(gift)
+      == (remembered.has(gift.year)
+        and not has_gift(lines, names, gift)
+        and has_gift(lines, names, Gift {
+          ..gift,
+          side: if gift.side is :from { :to } else { :from },
+        }))
   }
 }
 

@@ -3,7 +3,7 @@
 import random { Rng }
 import ./entries { Year }
 import ./exclusions { Exclusion, Pairing }
-import ./family { Family, Origin, Source }
+import ./family { Family, Gift, Origin, Source }
 
 pub type FamilySize = Int where 2 <= it <= 20
 
@@ -165,5 +165,20 @@ fn meaning(
     remembered: remembered.sorted(),
     forgotten: forgotten.sorted(),
     strangers,
+    missing_gifts: remembered.sorted().flat_map(earlier => gifts_missing(facts, size, earlier)),
   }
+}
+
+fn gifts_missing(facts: [Fact], size: Int, year: Year) -> List<Gift> {
+  var missing = List<Gift>()
+  for person in 0..size {
+    gives = facts.any(fact => fact is :drew(y, pairing) and y == year and pairing.giver == person)
+    receives =
+      facts.any(fact => fact is :drew(y, pairing) and y == year and pairing.recipient == person)
+    if gives != receives {
+      missing.push(Gift { year, side: if gives { :to } else { :from }, person })
+    }
+  }
+
+  missing
 }

@@ -30,7 +30,7 @@ test "next year, the record excludes just the pairings that were drawn" {
   number = each(1..=44)
   draw = Draws.of(sample().rules()).pick(number)
   next = family_of("year: 2028\n{people}{papers_of(number)[5].text}")
-  expect next.strangers.is_empty()
+  expect next.strangers.is_empty() and next.missing_gifts.is_empty()
   expect next.exclusions
     == List.filled_by(5, giver => Exclusion.repeat(2027, Pairing { giver, recipient: draw[giver] }))
 }
@@ -43,7 +43,7 @@ fn expect_record_reads_back(group: Family, draw: [Int]) {
     Source { name: "record", text: for_draw(group, draw, 1, 1)[draw.size].text },
   ])
   last = draw.size - 1
-  expect next.strangers.is_empty()
+  expect next.strangers.is_empty() and next.missing_gifts.is_empty()
   expect next.exclusions == List.filled_by(draw.size, giver => {
     Exclusion.repeat(group.year, Pairing { giver: last - giver, recipient: last - draw[giver] })
   })

@@ -6,7 +6,7 @@ import unicode
 import ./draws { Draws }
 import ./entries { Year }
 import ./exclusions { Exclusion, Pairing, Rules }
-import ./family { Family }
+import ./family { Family, Gift }
 import ./remedies { Remedy }
 
 // Joins items as in "Ann, Bob and Cy".
@@ -51,6 +51,11 @@ pub fn summary(group: Family, draw_count: Int) -> Text {
 
 pub fn stranger_note(name: Str) -> Text {
   "note: {name} is in an earlier draw but not in the family. If that's a misspelling, a pairing could repeat."
+}
+
+pub fn missing_gift_note(group: Family, gift: Gift) -> Text {
+  name = group.names[gift.person]
+  "note: {gift.year} has no gift {gift.side.name} {name}. If a line is missing, a pairing could repeat."
 }
 
 pub fn forced_warning(group: Family, pairing: Pairing) -> Text {
