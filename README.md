@@ -54,6 +54,11 @@ Some slips of the hand get a note on standard error, and the command goes on:
   each other, or all those of a longer circle. Nor does anything show that two recipients were
   swapped, or a mistake in a year that's too old to count. A line that you removed on purpose, as the
   advice may suggest, gets these notes too.
+- A family member's name has the word `and` between spaces, in any case, or any of `& ; ， 、`. It
+  counts as one person, since a couple may take part as one, and gets the note even if you meant that.
+  Names that are joined in another way, as in `Ann + Bob`, `Ann und Bob` or `Ann Bob`, get none.
+
+Files that are refused get only the error, and no notes.
 
 Sixteen people take under a second to count or draw, and a second or two to get advice on hundreds of
 exclusions. Each further person doubles that: twenty take a quarter of a second to count, and about

@@ -100,3 +100,8 @@ pub fn name_key(name: Str) -> Text {
   visible = unicode.split_where(name, unicode.is_default_ignorable).join("")
   unicode.name_key(unicode.words(visible).join(" ").replace("’", "'"))
 }
+
+// Only a comma separates names, so this is one person, though it may have been meant as several.
+pub fn looks_like_several(name: Str) -> Bool {
+  name_key(name).contains(" and ") or name.chars.any(char => char is '&' | ';' | '，' | '、')
+}

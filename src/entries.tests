@@ -83,3 +83,18 @@ test "whatever sign is in a name, its line is read to the end or refused" {
   entry = parsed else panic("the line isn't blank")
   expect line.replace(" ", "").ends_with(":{retyped(entry).replace(" ", "")}")
 }
+
+test looks_like_several {
+  "Ann and Bob"       => true
+  "Ann AND Bob"       => true
+  "Ann\u{a0}aNd  Bob" => true
+  "Ann&Bob"           => true
+  "Ann; Bob"          => true
+  "李雷，韩梅梅"      => true
+  "李雷、韩梅梅"      => true
+  "Sandy"             => false
+  "Roland Anders Jr"  => false
+  "Ann-and-Bob"       => false
+  "And Bob"           => false
+  "Ann and"           => false
+}

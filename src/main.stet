@@ -5,6 +5,7 @@ import io
 import system
 import unix { Stderr }
 import ./draws { Draws }
+import ./entries
 import ./exclusions { Pairing, Rules }
 import ./family { Family, Gift, Source }
 import ./papers { Paper }
@@ -55,6 +56,13 @@ fn read_family(files: Files) -> Family {
     family.parse returned noted and noted.missing_gifts.has(gift)
   }
 
+  // And so does each member whose name looks like several.
+  claim if succeeds {
+    every name in result.names {
+      if entries.looks_like_several(name) { note_one_person(name) returned _ }
+    }
+  }
+
   var sources = List<Source>()
   for file in files {
     text = io.read_text(file.path()) catch e { fail Failure.bad_input(e.unquoted()) }
@@ -64,6 +72,10 @@ fn read_family(files: Files) -> Family {
   group = family.parse(sources) catch problem { fail Failure.bad_input(problem.message) }
   for name in group.strangers { note_stranger(name) }
   for gift in group.missing_gifts { note_missing_gift(group, gift) }
+  for name in group.names {
+    if entries.looks_like_several(name) { note_one_person(name) }
+  }
+
   group
 }
 
@@ -100,6 +112,14 @@ fn note_missing_gift(group: Family, gift: Gift) {
   }
 
   print_warning(report.missing_gift_note(group, gift))
+}
+
+fn note_one_person(name: Str) {
+  claim if succeeds {
+    any print_warning(text) returned _ { text == report.one_person_note(name) }
+  }
+
+  print_warning(report.one_person_note(name))
 }
 
 fn warn(group: Family, pairing: Pairing) {

@@ -67,6 +67,21 @@ test "a mistyped earlier draw gets notes, but not for someone who may be new" wi
   })
 }
 
+test "a couple on one name is one person, and gets a note" with scenarios {
+  with_tool(() => {
+    write_file("pair", "year: 2027\nhousehold: Ann and Bob\npeople: Sandy, Dee, Eve, Gus\n")
+    expect run_command("check pair") == CommandResult {
+      stdout: """
+        5 people in 2027: Ann and Bob, Sandy, Dee, Eve and Gus.
+        No draw from last year was given.
+        There are 44 legal draws.
+
+        """,
+      stderr: "note: \"Ann and Bob\" counts as one person. Put a comma between names.\n",
+    }
+  })
+}
+
 test "check says what to relax when there's no draw" with scenarios {
   with_tool(() => {
     write_file("more", "never: Ann -> Dee\n2026: Ann -> Cy\n")

@@ -58,6 +58,10 @@ pub fn missing_gift_note(group: Family, gift: Gift) -> Text {
   "note: {gift.year} has no gift {gift.side.name} {name}. If a line is missing, a pairing could repeat."
 }
 
+pub fn one_person_note(name: Str) -> Text {
+  "note: \"{name}\" counts as one person. Put a comma between names."
+}
+
 pub fn forced_warning(group: Family, pairing: Pairing) -> Text {
   giver = group.names[pairing.giver]
   recipient = group.names[pairing.recipient]
