@@ -30,6 +30,18 @@ pub proof fn each_legal_draw_is_listed_once(rules: Rules, draw: [Int]) {
   finishes_lists_once(rules, [], 0, draw)
 }
 
+// The same for a proof that takes a draw from the list, and so has no bound on its numbers.
+pub proof fn each_listed_draw_is_legal(rules: Rules) {
+  claim every draw in legal_draws(rules) { is_in_range(rules, draw) and is_legal(rules, draw) } by {
+    finishes_are_in_range(rules, [], 0)
+    each_legal_draw_is_listed_once(rules, draw)
+  }
+}
+
+pub spec fn is_in_range(rules: Rules, draw: [Int]) -> Bool {
+  every recipient in draw { 0 <= recipient < rules.size }
+}
+
 // Allowing more pairings never loses the last draw.
 pub proof fn looser_rules_keep_a_draw(strict: Rules, loose: Rules) {
   require strict.size == loose.size

@@ -66,6 +66,17 @@ proof fn finishes_lists_once(rules: Rules, start: [Int], least: Int, draw: [Int]
   }
 }
 
+proof fn finishes_are_in_range(rules: Rules, start: [Int], least: Int) {
+  require is_in_range(rules, start), start.size <= rules.size, 0 <= least <= rules.size
+  decreases (rules.size - start.size, rules.size - least)
+  claim every draw in finishes(rules, start, least) { is_in_range(rules, draw) }
+
+  if start.size < rules.size and least < rules.size {
+    finishes_are_in_range(rules, start, least + 1)
+    finishes_are_in_range(rules, start + [least], 0)
+  }
+}
+
 proof fn looser_rules_keep_finishes(strict: Rules, loose: Rules, start: [Int], least: Int) {
   require strict.size == loose.size, start.size <= strict.size, 0 <= least <= strict.size
   require every giver in 0..strict.size {

@@ -1,0 +1,67 @@
+// Finds one legal draw without counting them, which is quick enough to do thousands of times.
+//
+// Givers join one at a time. A giver may take a recipient from someone who can then find another.
+part proofs/crowding
+
+import ./draws { legal_draws }
+import ./exclusions { Rules, is_legal, is_legal_start, max_people }
+
+// Stands in for the recipient of the one giver who has none yet.
+const nobody = -1
+
+// A flag for each recipient.
+type Tried = [Bool; max_people]
+
+// Returns none if there's no legal draw.
+pub fn any_draw(rules: Rules) -> List<Int>? {
+  claim if result is some(draw) { is_legal(rules, draw) }
+  claim (result is none) == (legal_draws(rules).size == 0)
+
+  var draw = List<Int>()
+  for giver in 0..rules.size {
+    invariant draw.size == giver and is_legal_start(rules, draw)
+
+    draw.push(nobody)
+    var tried: Tried = [false; max_people]
+    if not find_recipient(rules, giver, edit draw, edit tried) {
+      proof a_dead_end_leaves_no_draw(rules, draw, giver, tried)
+      return none
+    }
+  }
+
+  proof draws.each_legal_draw_is_listed_once(rules, draw)
+  draw
+}
+
+// Finds the giver a recipient who hasn't been tried, moving other givers as needed. Returns false,
+// with the draw as it was, if there's none.
+fn find_recipient(rules: Rules, giver: Int, edit draw: List<Int>, edit tried: Tried) -> Bool {
+  proved require is_legal_but_for(rules, draw, giver)
+  claim draw.size == (old draw).size
+  claim if result { is_legal_start(rules, draw) }
+  claim if not result {
+    draw == old draw
+      and has_tried_all(rules, giver, tried)
+      and is_dead_end(rules, draw, old tried, tried)
+  }
+
+  for recipient in 0..rules.size {
+    invariant draw == old draw and is_dead_end(rules, draw, old tried, tried)
+    invariant every earlier in 0..recipient {
+      if rules.allows(giver, earlier) { tried[earlier] }
+    }
+
+    if tried[recipient] or not rules.allows(giver, recipient) { continue }
+    tried[recipient] = true
+    holder = draw.find(recipient) else {
+      draw[giver] = recipient
+      return true
+    }
+
+    draw.swap(giver, holder)
+    if find_recipient(rules, holder, edit draw, edit tried) { return true }
+    draw.swap(giver, holder)
+  }
+
+  false
+}
