@@ -49,6 +49,25 @@ pub fn Rules.of(size: Headcount, exclusions: [Exclusion]) -> Rules {
   Rules { size, allowed }
 }
 
+// The same rules, except that the giver may not draw this recipient.
+pub fn Rules.barring(self, giver: Int, recipient: Int) -> Rules {
+  require 0 <= giver < @size, 0 <= recipient < @size
+
+  var allowed = @allowed
+  allowed[giver][recipient] = false
+  Rules { ..self, allowed }
+}
+
+// The same rules, except that the giver may draw nobody but this recipient.
+pub fn Rules.fixing(self, giver: Int, recipient: Int) -> Rules {
+  require 0 <= giver < @size, 0 <= recipient < @size
+
+  var allowed = @allowed
+  allowed[giver] = [false; max_people]
+  allowed[giver][recipient] = @allowed[giver][recipient]
+  Rules { ..self, allowed }
+}
+
 // The first givers have drawn these recipients, who are all allowed and all different.
 pub spec fn is_legal_start(rules: Rules, start: [Int]) -> Bool {
   start.size <= rules.size

@@ -56,3 +56,15 @@ pub fn forced_count(all: [List<Int>]) -> Int {
 
   count
 }
+
+// The people whose gifts this giver could work out, in one of these draws or another.
+pub fn revealed_to(all: [List<Int>], giver: Int) -> List<Int> {
+  first = all.first() else return []
+  List.filled_by(first.size, other => other).filter(other => {
+    other != giver
+      and all.any(draw => draw[other] != first[other])
+      and all
+        .group_by(draw => draw[giver])
+        .any((_, alike) => alike.all(draw => draw[other] == alike[0][other]))
+  })
+}
