@@ -1,8 +1,9 @@
 # giftdraw
 
 Draws names for a family's gift exchange, for 2 to 20 people. It counts every legal draw, picks one
-evenly, and writes a private slip for each giver. It warns when the exclusions force a pairing, since
-that gift couldn't be secret, and says which exclusion to relax if there's no draw at all.
+evenly, and writes a private slip for each giver. It warns when the exclusions force a pairing, or
+could let a giver work out another's gift from their own slip. It says which exclusion to relax if
+there's no draw at all.
 
 ## Running it
 

@@ -11,6 +11,7 @@ import ./family { Family, Gift, Source }
 import ./papers { Paper }
 import ./remedies
 import ./report
+import ./secrets
 
 // Counts the legal draws for a family's gift exchange, and picks one evenly.
 type Command =
@@ -130,8 +131,16 @@ fn warn(group: Family, pairing: Pairing) {
   print_warning(report.forced_warning(group, pairing))
 }
 
-// Every command starts here. It reports the count and any forced pairings, or else it gives advice
-// and fails.
+fn warn_of_slip(group: Family, giver: Int, others: List<Int>) {
+  claim if succeeds {
+    any print_warning(text) returned _ { text == report.slip_warning(group, giver, others) }
+  }
+
+  print_warning(report.slip_warning(group, giver, others))
+}
+
+// Every command starts here. It reports the count and any gifts that might not be secret, or else
+// it gives advice and fails.
 fn survey(group: Family) -> Draws {
   claim if succeeds { result.rules == group.rules() and result.count() > 0 }
   claim if fails :no_draw { draws.legal_draws(group.rules()).size == 0 }
@@ -162,6 +171,25 @@ fn survey(group: Family) -> Draws {
     draws.is_forced(group.rules(), pairing.giver, pairing.recipient)
   }
 
+  // Then they're warned of every gift that another giver could work out, and of no other.
+  claim if succeeds {
+    every giver in 0..group.size() {
+      every other in 0..group.size() {
+        if secrets.could_work_out(group.rules(), giver, other) {
+          any warn_of_slip(_, warned, others) returned _ { warned == giver and others.has(other) }
+        }
+      }
+    }
+  }
+
+  claim before warn_of_slip(named, giver, others) {
+    named == group
+      and others.size > 0
+      and every other in others { secrets.could_work_out(group.rules(), giver, other) }
+  }
+
+  claim before warn(_, _) { warn_of_slip never called }
+
   legal = Draws.of(group.rules())
   print(report.summary(group, legal.count()))
   if legal.count() == 0 {
@@ -170,6 +198,11 @@ fn survey(group: Family) -> Draws {
   }
 
   for pairing in legal.forced() { warn(group, pairing) }
+  for giver in 0..group.size() {
+    others = secrets.revealed_to(legal.rules, giver)
+    if not others.is_empty() { warn_of_slip(group, giver, others) }
+  }
+
   legal
 }
 

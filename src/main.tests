@@ -9,6 +9,14 @@ const couples: Str = "year: 2027\nhousehold: Ann, Bob\nhousehold: Cy, Dee\n"
 
 const couples_summary: Str = "4 people in 2027: Ann, Bob, Cy and Dee.\nNo draw from last year was given.\nThere are 4 legal draws.\n"
 
+const couples_warnings: Str = """
+  warning: Ann could work out from their own slip who Bob drew.
+  warning: Bob could work out from their own slip who Ann drew.
+  warning: Cy could work out from their own slip who Dee drew.
+  warning: Dee could work out from their own slip who Cy drew.
+
+  """
+
 // Runs a test's commands on a machine that starts with the file `couples`.
 fn with_tool(scene: fn()) {
   scenarios.run(main, autostart: false, files: [("couples", couples)], scene)
@@ -16,7 +24,8 @@ fn with_tool(scene: fn()) {
 
 test "check counts the draws" with scenarios {
   with_tool(() => {
-    expect run_command("check couples") == CommandResult { stdout: couples_summary }
+    expect run_command("check couples")
+      == CommandResult { stdout: couples_summary, stderr: couples_warnings }
   })
 }
 
@@ -35,9 +44,52 @@ test "check warns of forced pairings, and notes a stranger" with scenarios {
         note: 2026 has no gift to Ann. If a line is missing, a pairing could repeat.
         warning: the exclusions force Ann to give to Dee, so that gift can't be secret.
         warning: the exclusions force Bob to give to Cy, so that gift can't be secret.
+        warning: Cy could work out from their own slip who Dee drew.
+        warning: Dee could work out from their own slip who Cy drew.
 
         """,
     }
+  })
+}
+
+const two_households: Str = """
+  year: 2027
+  household: Ann, Bob, Cy
+  household: Dee, Eve, Gus
+  2026: Ann -> Dee
+  2026: Bob -> Eve
+  2026: Cy -> Gus
+  2026: Dee -> Bob
+  2026: Eve -> Cy
+  2026: Gus -> Ann
+  """
+
+test "every command warns of the gifts that a slip gives away, though none is forced"
+    with scenarios {
+  with_tool(() => {
+    write_file("family", two_households)
+    outcome = run_command("{each("check", "chances", "draw --out xmas")} family")
+    expect outcome.exit_code == 0 and outcome.stdout.contains("There are 4 legal draws.")
+    expect outcome.stderr == """
+      warning: Ann could work out from their own slip who Bob and Cy drew.
+      warning: Bob could work out from their own slip who Ann and Cy drew.
+      warning: Cy could work out from their own slip who Ann and Bob drew.
+      warning: Dee could work out from their own slip who Eve and Gus drew.
+      warning: Eve could work out from their own slip who Dee and Gus drew.
+      warning: Gus could work out from their own slip who Dee and Eve drew.
+
+      """
+  })
+}
+
+test "a giver is warned of even if only some of their slips would give a gift away" with scenarios {
+  with_tool(() => {
+    write_file("family", "year: 2027\npeople: Ann, Bob, Cy, Dee\nnever: Ann -> Bob\n")
+    outcome = run_command("check family")
+    expect outcome.exit_code == 0 and outcome.stdout.ends_with("There are 6 legal draws.\n")
+    expect outcome.stderr.contains(
+      "warning: Cy could work out from their own slip who Ann, Bob and Dee drew.\n"
+    )
   })
 }
 
@@ -151,7 +203,8 @@ test "chances lists every pairing, even one that's allowed but in no draw" with 
     write_file("history", "2026: Ann -> Cy\n")
     outcome = run_command("chances couples history")
     expect outcome.exit_code == 0
-    expect outcome.stderr.count("warning:") == 2
+    expect outcome.stderr.count("warning: the exclusions force") == 2
+    expect outcome.stderr.count("warning:") == 4
     expect outcome.stdout == """
       4 people in 2027: Ann, Bob, Cy and Dee.
       Nobody may repeat a pairing from 2026.
@@ -194,6 +247,7 @@ test "draw writes the slips and the record, and prints no secret" with scenarios
         Keep xmas/record.txt unread too, and add it to the files next year.
 
         """,
+      stderr: couples_warnings,
     }
 
     expect read_file("xmas/record.txt") == third_record
@@ -272,7 +326,7 @@ test "nothing is written for a wrong number, or if there's no draw" with scenari
       expect run_command("draw couples --out xmas --number {number}") == CommandResult {
         exit_code: 2,
         stdout: couples_summary,
-        stderr: "giftdraw: --number has to be from 1 to 4\n",
+        stderr: "{couples_warnings}giftdraw: --number has to be from 1 to 4\n",
       }
     }
 
@@ -288,7 +342,7 @@ test "a draw is never written over" with scenarios {
     expect run_command("draw couples --out xmas --number 1") == CommandResult {
       exit_code: 3,
       stdout: couples_summary,
-      stderr: "giftdraw: xmas already exists, and a draw is never written over\n",
+      stderr: "{couples_warnings}giftdraw: xmas already exists, and a draw is never written over\n",
     }
 
     expect read_file("xmas/record.txt") == third_record
@@ -299,7 +353,7 @@ test "a draw that can't be saved is never reported as written" with scenarios {
   with_tool(() => {
     outcome = run_command("draw couples --out missing/xmas")
     expect outcome.exit_code == 3 and outcome.stdout == couples_summary
-    expect outcome.stderr.starts_with("giftdraw: couldn't save the draw: ")
+    expect outcome.stderr.starts_with("{couples_warnings}giftdraw: couldn't save the draw: ")
   })
 }
 
@@ -338,6 +392,13 @@ fn expected_warnings(names: [Text], all: [List<Int>]) -> List<Text> {
       gift = "{names[giver]} to give to {names[recipient]}"
       warnings.push("warning: the exclusions force {gift}, so that gift can't be secret.")
     }
+  }
+
+  for giver, name in names {
+    var others = model.revealed_to(all, giver).map(other => names[other])
+    last = others.pop() else continue
+    who = if others.is_empty() { last } else { "{others.join(", ")} and {last}" }
+    warnings.push("warning: {name} could work out from their own slip who {who} drew.")
   }
 
   warnings

@@ -68,6 +68,12 @@ pub fn forced_warning(group: Family, pairing: Pairing) -> Text {
   "warning: the exclusions force {giver} to give to {recipient}, so that gift can't be secret."
 }
 
+// This names no recipient, so it tells the organizer nothing about who drew whom.
+pub fn slip_warning(group: Family, giver: Int, others: [Int]) -> Text {
+  names = listing(others.map(other => group.names[other]))
+  "warning: {group.names[giver]} could work out from their own slip who {names} drew."
+}
+
 fn arrow(group: Family, pairing: Pairing) -> Text {
   "{group.names[pairing.giver]} -> {group.names[pairing.recipient]}"
 }

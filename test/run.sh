@@ -34,6 +34,17 @@ expect_text err 'no such file or folder'
 expect_exit 0 "$PROGRAM" chances largest
 [ "$(grep -c ' 1/19 ' out)" = 380 ]
 
+# Among twenty, two givers who have the same two choices could each work out the other's gift.
+{
+  crowd 20
+  for giver in 1 2; do
+    for n in $(seq 1 18); do [ "$n" = "$giver" ] || echo "never: P$giver -> P$n"; done
+  done
+} > rivals
+expect_exit 0 "$PROGRAM" check rivals
+expect_text err 'warning: P1 could work out from their own slip who P2 drew.'
+[ "$(wc -l < err)" -eq 2 ]
+
 # The largest family gets advice, even when no one exclusion is enough to drop.
 {
   crowd 20
@@ -71,7 +82,15 @@ crowd 2 > two
 expect_exit 3 sh -c '"$0" draw two --out unwarned 2> /dev/full' "$PROGRAM"
 [ ! -e unwarned ]
 
-# Nor is one written if a note about a name that may be misspelled is lost.
-echo '2026: P1 -> P22' > misspelled
-expect_exit 3 sh -c '"$0" draw three misspelled --out unwarned 2> /dev/full' "$PROGRAM"
+# Nor is one written if a warning of what a slip gives away is lost.
+expect_exit 3 sh -c '"$0" draw three --out unwarned 2> /dev/full' "$PROGRAM"
 [ ! -e unwarned ]
+
+# Nor if any kind of note is lost. Six people get no warning, so the notes are all there is to lose.
+crowd 6 > six
+expect_exit 0 sh -c '"$0" draw six --out quiet 2> /dev/full' "$PROGRAM"
+for lines in '2026: P1 -> P22\n2026: P22 -> P1' '2026: P1 -> P2' 'people: Ann and Bob'; do
+  printf '%b\n' "$lines" > doubtful
+  expect_exit 3 sh -c '"$0" draw six doubtful --out unwarned 2> /dev/full' "$PROGRAM"
+  [ ! -e unwarned ]
+done
