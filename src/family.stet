@@ -176,8 +176,16 @@ fn gifts_missing_from(lines: [Line], roster: Roster, remembered: [Year]) -> List
 
   gifts = gifts_in(lines, roster)
   var missing = List<Gift>()
-  for year in remembered {
+  for at, year in remembered {
+    invariant are_the_missing_gifts(missing, lines, roster.names, remembered[..at])
+
     for person in 0..roster.names.size {
+      invariant every gift: Gift {
+        missing.has(gift)
+          == ((remembered[..at].has(gift.year) or (gift.year == year and gift.person < person))
+            and lacks_gift(lines, roster.names, gift))
+      }
+
       given = Gift { year, side: :from, person }
       received = Gift { year, side: :to, person }
       if gifts.has(received) and not gifts.has(given) { missing.push(given) }

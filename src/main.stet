@@ -64,6 +64,8 @@ fn read_family(files: Files) -> Family {
     }
   }
 
+  claim if succeeds { no_warning_was_lost() }
+
   var sources = List<Source>()
   for file in files {
     text = io.read_text(file.path()) catch e { fail Failure.bad_input(e.unquoted()) }
@@ -139,6 +141,14 @@ fn warn_of_slip(group: Family, giver: Int, others: List<Int>) {
   print_warning(report.slip_warning(group, giver, others))
 }
 
+spec fn was_warned_of_slip(group: Family, giver: Int) -> Bool {
+  every other in 0..group.size() {
+    if secrets.could_work_out(group.rules(), giver, other) {
+      any warn_of_slip(_, warned, others) returned _ { warned == giver and others.has(other) }
+    }
+  }
+}
+
 // Every command starts here. It reports the count and any gifts that might not be secret, or else
 // it gives advice and fails.
 fn survey(group: Family) -> Draws {
@@ -173,13 +183,7 @@ fn survey(group: Family) -> Draws {
 
   // Then they're warned of every gift that another giver could work out, and of no other.
   claim if succeeds {
-    every giver in 0..group.size() {
-      every other in 0..group.size() {
-        if secrets.could_work_out(group.rules(), giver, other) {
-          any warn_of_slip(_, warned, others) returned _ { warned == giver and others.has(other) }
-        }
-      }
-    }
+    every giver in 0..group.size() { was_warned_of_slip(group, giver) }
   }
 
   claim before warn_of_slip(named, giver, others) {
@@ -189,6 +193,7 @@ fn survey(group: Family) -> Draws {
   }
 
   claim before warn(_, _) { warn_of_slip never called }
+  claim if succeeds { no_warning_was_lost() }
 
   legal = Draws.of(group.rules())
   print(report.summary(group, legal.count()))
@@ -199,6 +204,8 @@ fn survey(group: Family) -> Draws {
 
   for pairing in legal.forced() { warn(group, pairing) }
   for giver in 0..group.size() {
+    invariant every earlier in 0..giver { was_warned_of_slip(group, earlier) }
+
     others = secrets.revealed_to(legal.rules, giver)
     if not others.is_empty() { warn_of_slip(group, giver, others) }
   }
@@ -305,6 +312,9 @@ fn run(command: Command) {
   // If a warning or a note is lost, nothing is saved and the run fails.
   claim before save(_, _) { no_warning_was_lost() }
   claim if succeeds { no_warning_was_lost() }
+
+  // They all come before a draw is picked, so none can depend on it, or follow the save.
+  claim before Stderr.write(_) { choose_number never called and save never called }
 
   match command {
     :check(files) => _ = survey(read_family(files))

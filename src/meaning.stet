@@ -72,7 +72,12 @@ spec fn has_gift(lines: [Line], names: [Text], gift: Gift) -> Bool {
   }
 }
 
-// A gift is missing if its year is remembered, and has that person only on the other side.
+// That year has the person only on the other side.
+spec fn lacks_gift(lines: [Line], names: [Text], gift: Gift) -> Bool {
+  opposite = Gift { ..gift, side: if gift.side is :from { :to } else { :from } }
+  has_gift(lines, names, opposite) and not has_gift(lines, names, gift)
+}
+
 spec fn are_the_missing_gifts(
   missing: [Gift],
   lines: [Line],
@@ -82,13 +87,7 @@ spec fn are_the_missing_gifts(
   opaque
 
   every gift: Gift {
-    missing.has(gift)
-      == (remembered.has(gift.year)
-        and not has_gift(lines, names, gift)
-        and has_gift(lines, names, Gift {
-          ..gift,
-          side: if gift.side is :from { :to } else { :from },
-        }))
+    missing.has(gift) == (remembered.has(gift.year) and lacks_gift(lines, names, gift))
   }
 }
 

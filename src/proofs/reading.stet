@@ -11,6 +11,7 @@ proof fn line_is_enforced(lines: [Line], group: Family, entry: Entry, giver: Int
     }
 
     prove is_in_force(entry, group.names, group.remembered)
+    prove loses_nothing(group.exclusions, lines, group.names, group.remembered)
     prove any exclusion in group.exclusions { stands_for(exclusion, entry, group.names) }
     prove every exclusion in group.exclusions {
       if stands_for(exclusion, entry, group.names) { exclusion.forbids(giver, recipient) }
