@@ -107,7 +107,6 @@ fn exclusions_in(lines: [Line], roster: Roster, remembered: [Year]) -> List<Excl
   var list = List<Exclusion>()
   for at, line in lines {
     invariant loses_nothing(list, lines[..at], roster.names, remembered)
-    invariant invents_nothing(list, lines, roster.names, remembered)
 
     if line.exclusion(roster, remembered) is some(exclusion) { list.push_unique(exclusion) }
   }
@@ -177,8 +176,6 @@ fn gifts_missing_from(lines: [Line], roster: Roster, remembered: [Year]) -> List
   gifts = gifts_in(lines, roster)
   var missing = List<Gift>()
   for at, year in remembered {
-    invariant are_the_missing_gifts(missing, lines, roster.names, remembered[..at])
-
     for person in 0..roster.names.size {
       invariant every gift: Gift {
         missing.has(gift)

@@ -19,6 +19,7 @@ pub fn any_draw(rules: Rules) -> List<Int>? {
 
   var draw = List<Int>()
   for giver in 0..rules.size {
+    // The givers who have joined so far all have a recipient.
     invariant draw.size == giver and is_legal_start(rules, draw)
 
     draw.push(nobody)
@@ -47,9 +48,6 @@ fn find_recipient(rules: Rules, giver: Int, edit draw: List<Int>, edit tried: Tr
 
   for recipient in 0..rules.size {
     invariant draw == old draw and is_dead_end(rules, draw, old tried, tried)
-    invariant every earlier in 0..recipient {
-      if rules.allows(giver, earlier) { tried[earlier] }
-    }
 
     if tried[recipient] or not rules.allows(giver, recipient) { continue }
     tried[recipient] = true

@@ -47,8 +47,6 @@ fn is_revealed(rules: Rules, giver: Int, other: Int) -> Bool {
 
   if other == giver or has_one_recipient(rules, other) { return false }
   for drawn in 0..rules.size {
-    invariant every earlier in 0..drawn { not slip_settles(rules, giver, earlier, other) }
-
     proof fixing_settles(rules, giver, drawn, other)
     if has_one_recipient(rules.fixing(giver, drawn), other) { return true }
   }

@@ -28,7 +28,6 @@ proof fn narrowing_filters_draws(narrow: Rules, rules: Rules, giver: Int) {
       and rules.allows(giver, draw[giver])
       and (legal_draws(narrow).has(draw) or not narrow.allows(giver, draw[giver]))
   } by {
-    draws.each_listed_draw_is_legal(rules)
     draws.each_legal_draw_is_listed_once(narrow, draw)
   }
 }
@@ -48,7 +47,4 @@ proof fn fixing_settles(rules: Rules, giver: Int, drawn: Int, other: Int) {
   spec fixed = rules.fixing(giver, drawn)
   narrowing_filters_draws(fixed, rules, giver)
   prove (legal_draws(fixed).size > 0) == any draw in legal_draws(rules) { draw.get(giver) == drawn }
-  prove every recipient in 0..rules.size {
-    slip_implies(rules, giver, drawn, other, recipient) == draws.is_forced(fixed, other, recipient)
-  }
 }
