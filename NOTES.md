@@ -3,6 +3,10 @@
 ## Open questions
 - **Is `Kid # 1, Kid # 2` worth a note?** It reads as Kid and a comment, which can't be told from a
   real comment. Only the summary's count and list of people show it.
+- **Should other signs that look like an apostrophe match too?** Only ' and ’ do. `O‘Neil` or `OʼNeil`
+  in an earlier draw is an unknown name, and gets a note. In some languages such signs are letters.
+- **Should advice count the gifts that a slip would give away?** It counts only forced pairings, so an
+  option where "no pairing is forced" can lead to warnings about slips once it's followed.
 
 ## Rules that must always hold
 1. Everyone gives once and receives once.
@@ -23,7 +27,8 @@
 - A warning never stops the draw.
 - Ann could work out Bob's gift if it isn't forced, and there's someone she can draw such that Bob has
   the same recipient in every legal draw where she draws them. Each such giver gets one warning, after
-  those of forced pairings. Both follow the order that people are listed in, and it names no recipient.
+  those of forced pairings. It names no recipient. The warnings, and the names in each, are in the
+  order that people are listed.
 - Earlier years' pairings aren't secret from the organizer, since those presents have been opened.
 - Last year goes by the calendar. If the family skipped a year, an older draw may repeat unless
   `remember:` reaches back to it, and the summary says so.
@@ -32,8 +37,8 @@
   they're listed. So reordering the people renumbers the draws.
 - A person is listed once, so that two people who share a name aren't taken for one. Someone who has
   two homes needs `never:` lines for the second.
-- A name can't start with a dot, or have a control character or any of `# , : / \ < >`. A family member's
-  has at most 251 bytes as it's listed, so that it can name their slip's file.
+- A name can't start with a dot, or have a control character or any of `# , : / \ < >`. A family
+  member's has at most 251 bytes as it's listed, so that it can name their slip's file.
 - A line ends with LF or CR LF. Any other line or page break in the middle of one is refused, so that
   a comment can't hide the exclusion that seems to be on the next line.
 - An unknown name in a `never:` line is an error. In a remembered draw it only gets a note, since that

@@ -62,8 +62,8 @@ Some slips of the hand get a note on standard error, and the command goes on:
 Files that are refused get only the error, and no notes.
 
 Sixteen people take under a second to count or draw, and a second or two to get advice on hundreds of
-exclusions. Each further person doubles that: twenty take a quarter of a second to count, and about
-half a minute for such advice.
+exclusions. Each further person doubles that: twenty take about half a second to check or draw,
+and about half a minute for such advice.
 
 ## What's proved
 
@@ -84,8 +84,13 @@ stops.
   two names, its exact chance in lowest terms, and that as a percentage to the nearest tenth, or
   `<0.1%` or `>99.9%`. The layout and the marks "excluded" and "forced" are only tested.
 - **The warnings.** Before any slip is saved or any command succeeds, standard error has had a warning
-  for each forced pairing and no other, and a note for each unknown name in a remembered draw. If one
-  can't be written, the run fails and saves nothing. Their words, including the names, are only tested.
+  for each forced pairing and no other. After those, it has had a warning of every gift that another
+  giver could work out from their own slip, and of no other. Their words, including the names, are
+  only tested, and so is that each such giver gets one line, in order.
+- **The notes.** By then it has also had a note for each unknown name in a remembered draw, for each
+  gift that such a draw lacks and no other, and for each name that was found to look like several.
+  Finding those last is only tested, as are the words. Every warning and note is written before a
+  draw is picked. If one can't be, the run fails and saves nothing.
 - **The advice.** A family with no draw always gets at least one option, including every exclusion
   that would be enough to drop alone. Each option leaves a draw, and its counts of draws and of gifts
   that couldn't be secret are exact. Options are in order of those gifts, and then of the most
@@ -102,10 +107,11 @@ stops.
 ## What's only tested
 
 Generated families cover the parts named above. Files and records are read for up to 20 people. Whole
-draws, printed chances and followed advice are compared with a model that tries every order, for up
-to 6. Fixed cases go up to 20. These are only tested too:
+draws, warnings, printed chances and followed advice are compared with a model that tries every
+order, for up to 6. Fixed cases go up to 20. These are only tested too:
 
 - That wrong files are refused, and the wording of the summary, the notes and the errors.
+- That control characters in a file's or a folder's name are escaped.
 - That advice offers whole years, and that exclusions which are dropped together as a last resort are
   all needed. A smaller set may exist.
 - That neither what `draw` prints nor the record's size depends on which draw was picked.
