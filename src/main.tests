@@ -119,6 +119,24 @@ test "a mistyped earlier draw gets notes, but not for someone who may be new" wi
   })
 }
 
+test "last year's draw counts in full, though it has a curly apostrophe" with scenarios {
+  with_tool(() => {
+    write_file("family", "year: 2027\npeople: Ann, Bob, O'Neil, Dee\n")
+    write_file(
+      "history",
+      "2026: Ann -> O’Neil\n2026: O’Neil -> Bob\n2026: Bob -> Dee\n2026: Dee -> Ann\n",
+    )
+    outcome = run_command("check family history")
+    expect outcome.exit_code == 0 and not outcome.stderr.contains("note:")
+    expect outcome.stdout == """
+      4 people in 2027: Ann, Bob, O'Neil and Dee.
+      Nobody may repeat a pairing from 2026.
+      There are 2 legal draws.
+
+      """
+  })
+}
+
 test "a couple on one name is one person, and gets a note" with scenarios {
   with_tool(() => {
     write_file("pair", "year: 2027\nhousehold: Ann and Bob\npeople: Sandy, Dee, Eve, Gus\n")
@@ -177,6 +195,12 @@ test "wrong input exits with 2" with scenarios {
     expect run_command("check couples typo") == CommandResult {
       exit_code: 2,
       stderr: "giftdraw: typo:2: Di isn't on any household: or people: line\n",
+    }
+
+    write_file("selfish", "2026: Ann -> ann\n")
+    expect run_command("check couples selfish") == CommandResult {
+      exit_code: 2,
+      stderr: "giftdraw: selfish:1: the giver and the recipient are the same person\n",
     }
 
     expect run_command("check x")
