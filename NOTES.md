@@ -1,26 +1,32 @@
 # Notes
 
 ## Open questions
-- **Is `Kid # 1, Kid # 2` worth a note?** It reads as Kid and a comment, which can't be told from a
-  real comment. Only the summary's count and list of people show it.
-- **Should other signs that look like an apostrophe match too?** Only ' and ’ do. `O‘Neil` or `OʼNeil`
-  in an earlier draw is an unknown name, and gets a note. In some languages such signs are letters.
-- **Should advice count the gifts that a slip would give away?** It counts only forced pairings, so an
-  option where "no pairing is forced" can lead to warnings about slips once it's followed.
+- **Should the redraw's warning also cover someone whose slip is the same?** It speaks of those who
+  left or have a new recipient. Where the exclusions are tight, knowing that few gifts changed can
+  help anyone. Naming them would depend on who drew whom, so README.md only explains it.
+- **Should those who left be sorted?** They're in the order of the record's givers. If someone else
+  typed the record by following each gift around the circle, that order hints at who drew whom.
 
 ## Rules that must always hold
 1. Everyone gives once and receives once.
 2. Nobody draws themselves, a housemate, last year's recipient or anyone else who's excluded.
-3. Each legal draw has exactly one number, and each number is as likely as any other.
+3. Each legal draw has exactly one number, and in a fresh draw each number is as likely as any other.
 4. The count of draws and each pairing's chance are exact.
 5. The organizer is warned of every pairing that the exclusions force.
 6. "No draw exists" is said only when it's true, and relaxing what's suggested does allow a draw.
 7. A slip tells only its own giver's secret, and a draw that's been written is never replaced or left
    half written.
 8. The organizer is warned of every gift that another giver could work out from their own slip, and
-   those warnings name no other.
+   those warnings name no other. A redraw can give away more, and always has a warning that says so.
 9. No warning or note depends on which draw was picked.
 10. Every warning and note is printed before anything is saved, and if one can't be, nothing is.
+11. A redraw is legal, no legal draw keeps more of the old gifts, and all that keep as many are
+    equally likely.
+12. Nothing that the organizer sees of a redraw without opening a file (what's printed, the exit code,
+    the files' names and sizes) depends on who drew whom, before or after, or on whose gift changed.
+13. Each slip of a redraw says truly whether its giver's recipient has changed, and never names the
+    old one.
+14. The record that a redraw starts from is never altered.
 
 ## Other rules that a user would notice
 - Two people may draw each other.
@@ -39,6 +45,8 @@
   two homes needs `never:` lines for the second.
 - A name can't start with a dot, or have a control character or any of `# , : / \ < >`. A family
   member's has at most 251 bytes as it's listed, so that it can name their slip's file.
+- `Kid # 1` is Kid and a comment, and gets no note.
+- Of the signs that look like an apostrophe, only ' and ’ match.
 - A line ends with LF or CR LF. Any other line or page break in the middle of one is refused, so that
   a comment can't hide the exclusion that seems to be on the next line.
 - An unknown name in a `never:` line is an error. In a remembered draw it only gets a note, since that
@@ -52,8 +60,16 @@
 - Advice offers each exclusion that's enough alone, and each remembered year that's enough as a whole.
   If no one exclusion is enough, it also offers a set. It would rather give up older draws than newer
   ones, then `never:` lines, and households last.
+- Advice counts only forced pairings as lost secrets, and not the gifts that a slip would give away.
 - `draw` refuses a folder that exists, even an empty one, and doesn't make the folders above it. It
   never prints the draw's number.
+- `redraw` treats its folder as `draw` does, and has no `--number`.
+- A redraw's old record is checked after the family's files, and before any note or advice. If it
+  isn't a whole draw, the error is the same whatever is wrong, and gives no line, since that could
+  point to a person. A gift that's typed twice counts as giving twice. A line that can't be understood
+  is reported first.
+- The old record may have any number of people, even if none of them is still in the family.
+- Someone who joined gets an ordinary slip. Someone whose recipient left is told that theirs changed.
 - Control characters in a file's or a folder's name are printed as escapes, such as `\x1b`. A tab is
   left as it is, as in an error about a line.
 - A percentage is shown as 0.0% or 100.0% only if that's exact.
