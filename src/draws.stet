@@ -178,6 +178,22 @@ fn Draws.next_recipient(self, start: ProofOnly<List<Int>>, taken: Int, edit to_s
   }
 }
 
+// Returns the number that picks this draw, by counting the draws that come before it.
+pub fn Draws.number_of(self, draw: [Int]) -> Int {
+  proved require is_legal(@rules, draw)
+
+  var taken = 0, number = 1
+  for giver, recipient in draw {
+    for earlier in 0..recipient {
+      if can_draw(@rules, giver, earlier, taken) { number += @ways[adding(taken, earlier)] }
+    }
+
+    taken = adding(taken, recipient)
+  }
+
+  number
+}
+
 // Each legal draw is picked by some number.
 pub proof fn each_legal_draw_has_a_number(draws: Draws, draw: [Int]) {
   require is_legal(draws.rules, draw)

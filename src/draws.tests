@@ -40,6 +40,20 @@ test "the first and last of sixteen people's draws" {
   expect draws.pick(draws.count()) == [15, 14, 13, 12, 11, 10, 9, 8, 7, 6, 5, 4, 3, 2, 1, 0]
 }
 
+test "each of the model's draws has its place in the list as its number" (sample: Sample) {
+  draws = draws_of(sample.size, sample.exclusions())
+  for at, draw in model.all_draws(sample.size, sample.exclusions()) {
+    expect draws.number_of(draw) == at + 1
+  }
+}
+
+test "a draw of sixteen people has the number that picked it" {
+  draws = draws_of(16, [:household([0, 5, 15])])
+  for number in [1, 2, draws.count() / 3, draws.count()] {
+    expect draws.number_of(draws.pick(number)) == number
+  }
+}
+
 test "each pairing's tally matches the model's" (sample: Sample) {
   tally = draws_of(sample.size, sample.exclusions()).tally()
   all = model.all_draws(sample.size, sample.exclusions())
