@@ -10,12 +10,24 @@ import ./exclusions { Rules, is_legal, is_legal_start, max_people }
 const nobody = -1
 
 // A flag for each recipient.
-type Tried = [Bool; max_people]
+pub type Tried = [Bool; max_people]
+
+pub type Outcome =
+  | found(draw: List<Int>)
+  // There's no draw, since more givers may draw only from these recipients than there are of them.
+  | crowded(recipients: Tried)
 
 // Returns none if there's no legal draw.
 pub fn any_draw(rules: Rules) -> List<Int>? {
   claim if result is some(draw) { is_legal(rules, draw) }
   claim (result is none) == (legal_draws(rules).size == 0)
+
+  if search(rules) is :found(draw) { draw } else { none }
+}
+
+pub fn search(rules: Rules) -> Outcome {
+  claim if result is :found(draw) { is_legal(rules, draw) }
+  claim (result is :crowded(_)) == (legal_draws(rules).size == 0)
 
   var draw = List<Int>()
   for giver in 0..rules.size {
@@ -26,12 +38,12 @@ pub fn any_draw(rules: Rules) -> List<Int>? {
     var tried: Tried = [false; max_people]
     if not find_recipient(rules, giver, edit draw, edit tried) {
       proof a_dead_end_leaves_no_draw(rules, draw, giver, tried)
-      return none
+      return :crowded(tried)
     }
   }
 
   proof draws.each_legal_draw_is_listed_once(rules, draw)
-  draw
+  :found(draw)
 }
 
 // Finds the giver a recipient who hasn't been tried, moving other givers as needed. Returns false,
