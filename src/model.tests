@@ -68,3 +68,19 @@ pub fn revealed_to(all: [List<Int>], giver: Int) -> List<Int> {
         .any((_, alike) => alike.all(draw => draw[other] == alike[0][other]))
   })
 }
+
+// Those of these draws in which the most givers have the same recipient as before. A giver has none
+// if they've joined, or if their recipient has left.
+pub fn keeping_most(all: [List<Int>], before: [Int?]) -> List<List<Int>> {
+  most = all.map(draw => kept_count(draw, before)).max() else return []
+  all.filter(draw => kept_count(draw, before) == most)
+}
+
+fn kept_count(draw: [Int], before: [Int?]) -> Int {
+  var count = 0
+  for giver, recipient in draw {
+    if before[giver] == recipient { count += 1 }
+  }
+
+  count
+}

@@ -93,6 +93,13 @@ pub fn any_pairing(edit rng: Rng, size: Int) -> Pairing {
   Pairing { giver, recipient: (giver + 1 + rng.below(size - 1)) % size }
 }
 
+// Returns an order in which nobody has themselves.
+pub fn shuffled(size: Int, seed: u32) -> List<Int> {
+  var rng = random.new(seed), order = List.filled_by(size, person => person)
+  while any giver, recipient in order { giver == recipient } { rng.shuffle(edit order) }
+  order
+}
+
 fn one_of(edit rng: Rng, choices: [Text]) -> Text { choices[rng.below(choices.size)] }
 
 fn line_for(edit rng: Rng, fact: Fact, names: [Name], size: Int) -> Text {

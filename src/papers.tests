@@ -1,8 +1,7 @@
-import random
 import ./draws { Draws }
 import ./exclusions { Exclusion, Pairing }
 import ./family { Source }
-import ./organizer { FamilySize }
+import ./organizer { FamilySize, shuffled }
 
 const people: Str = "people: Al, Zoë, Mary-Jo O'Neil, 李雷, Bartholomew\n"
 
@@ -47,13 +46,6 @@ fn expect_record_reads_back(group: Family, draw: [Int]) {
   expect next.exclusions == List.filled_by(draw.size, giver => {
     Exclusion.repeat(group.year, Pairing { giver: last - giver, recipient: last - draw[giver] })
   })
-}
-
-// Returns an order in which nobody has themselves.
-fn shuffled(size: Int, seed: u32) -> List<Int> {
-  var rng = random.new(seed), order = List.filled_by(size, person => person)
-  while any giver, recipient in order { giver == recipient } { rng.shuffle(edit order) }
-  order
 }
 
 test "any family's record reads back next year" (seed: u32, size: FamilySize, order: u32) {
