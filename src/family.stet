@@ -1,8 +1,9 @@
 // Turns the organizer's files into a family: its people, and the exclusions that apply this year.
-part meaning, proofs/reading
+part meaning, old_draw, proofs/reading
 
 import ./entries { Entry, Memory, Year }
 import ./exclusions { Exclusion, Headcount, Pairing, Rules, max_people }
+import ./keeping { OldGift }
 
 // A slip's file is named after its giver, with ".txt", and a file's name has at most 255 bytes.
 const max_name_bytes = 251
