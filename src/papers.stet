@@ -2,15 +2,26 @@
 //
 // A listing of the folder shows each file's size, so no size depends on who drew whom.
 import ./family { Family, Source }
+import ./keeping { OldGift }
 
 pub data Paper { path: Text, text: Text }
 
 // The paper is filed under the giver's name, and names the recipient and nobody else.
-spec fn is_slip(paper: Paper, year: Int, giver: Text, recipient: Text) -> Bool {
+spec fn is_slip(paper: Paper, year: Int, giver: Text, recipient: Text, news: [u8]) -> Bool {
   opening = "Gift exchange {year}\n\n{giver}, you are giving a present to {recipient}.".bytes
-  closing = "\n\nKeep it a secret!\n".bytes
+  closing = "\n\n".bytes + news + "Keep it a secret!\n".bytes
   padding = repeated_byte(' ', paper.text.size - opening.size - closing.size)
   paper.path == "slips/{giver}.txt" and paper.text.bytes == opening + padding + closing
+}
+
+// What a slip has to say about the giver's last one.
+spec fn true_news(old_gift: OldGift, recipient: Int) -> [u8] {
+  if old_gift is :newcomer { return [] }
+  if old_gift is :to_member(last) and last == recipient {
+    "This is the same as on your last slip.\n".bytes
+  } else {
+    "This has changed, so throw your last slip away.\n".bytes
+  }
 }
 
 // After two comments, the paper has a line for each of this year's gifts, and nothing else.
@@ -34,12 +45,28 @@ spec fn gift_lines(group: Family, draw: [Int], givers: Int) -> [u8] {
   gift_lines(group, draw, givers - 1) + "{group.year}: {giver} -> {recipient}\n".bytes
 }
 
-pub fn slip(group: Family, giver: Int, recipient: Int) -> Paper {
-  claim is_slip(result, group.year, group.names[giver], group.names[recipient])
+const unchanged: Str = "This is the same as on your last slip.\n"
+const changed: Str = "This has changed, so throw your last slip away.\n"
+
+// In a fresh draw, everyone is a newcomer.
+pub fn slip(group: Family, giver: Int, recipient: Int, old_gift: OldGift = :newcomer) -> Paper {
+  claim is_slip(
+    result,
+    group.year,
+    group.names[giver],
+    group.names[recipient],
+    true_news(old_gift, recipient),
+  )
+
+  (news, shortfall) = match old_gift {
+    :newcomer => ("", 0)
+    :to_member(last) if last == recipient => (unchanged, changed.size - unchanged.size)
+    :to_member(_) | :to_leaver => (changed, 0)
+  }
 
   name = group.names[recipient]
   longest = group.names.map(each => each.size).max() else never
-  padding = " ".repeat(longest - name.size)
+  padding = " ".repeat(longest - name.size + shortfall)
   Paper {
     path: "slips/{group.names[giver]}.txt",
     text: """
@@ -47,22 +74,37 @@ pub fn slip(group: Family, giver: Int, recipient: Int) -> Paper {
 
       {group.names[giver]}, you are giving a present to {name}.{padding}
 
-      Keep it a secret!
+      {news}Keep it a secret!
 
       """,
   }
 }
 
-// Someone who lists the folder learns nothing from a slip's name or size.
-pub proof fn a_slip_looks_the_same_from_outside(group: Family, giver: Int, one: Int, other: Int) {
-  claim if slip(group, giver, one) returns first and slip(group, giver, other) returns second {
+// Someone who lists the folder learns nothing from a slip's name or size, except who has joined.
+pub proof fn a_slip_looks_the_same_from_outside(
+  group: Family,
+  giver: Int,
+  one: Int,
+  other: Int,
+  one_old: OldGift,
+  other_old: OldGift,
+) {
+  require (one_old is :newcomer) == (other_old is :newcomer)
+  claim if slip(group, giver, one, one_old) returns first
+      and slip(group, giver, other, other_old) returns second {
     first.path == second.path and first.text.size == second.text.size
   }
 }
 
 // Whatever files are accepted, a slip's file name fits in the 255 bytes that a file system allows.
-pub proof fn a_slip_has_room_for_its_name(sources: [Source], giver: Int, recipient: Int) {
-  claim if family.parse(sources) returns group and slip(group, giver, recipient) returns paper {
+pub proof fn a_slip_has_room_for_its_name(
+  sources: [Source],
+  giver: Int,
+  recipient: Int,
+  old_gift: OldGift,
+) {
+  claim if family.parse(sources) returns group
+      and slip(group, giver, recipient, old_gift) returns paper {
     paper.path.size <= "slips/".size + 255
   }
 }
@@ -88,13 +130,34 @@ pub fn for_draw(group: Family, draw: [Int], number: Int, count: Int) -> List<Pap
   claim result.size == draw.size + 1
   claim every giver, recipient in draw { result[giver] == slip(group, giver, recipient) }
   claim every giver, recipient in draw {
-    is_slip(result[giver], group.year, group.names[giver], group.names[recipient])
+    is_slip(result[giver], group.year, group.names[giver], group.names[recipient], [])
   }
 
   claim is_record(result[draw.size], group, draw, number, count)
 
   var papers = List<Paper>()
   for giver, recipient in draw { papers.push(slip(group, giver, recipient)) }
+  papers.push(record(group, draw, number, count))
+  papers
+}
+
+// The same, except that each slip also says how it compares with the giver's old gift.
+pub fn for_redraw(
+  group: Family,
+  draw: [Int],
+  number: Int,
+  count: Int,
+  old_gifts: [OldGift],
+) -> List<Paper> {
+  claim result.size == draw.size + 1
+  claim every giver, recipient in draw {
+    result[giver] == slip(group, giver, recipient, old_gifts[giver])
+  }
+
+  claim is_record(result[draw.size], group, draw, number, count)
+
+  var papers = List<Paper>()
+  for giver, recipient in draw { papers.push(slip(group, giver, recipient, old_gifts[giver])) }
   papers.push(record(group, draw, number, count))
   papers
 }

@@ -71,3 +71,30 @@ test "no family's file sizes depend on the draw or its number" (
   expect one.map(paper => (paper.path, paper.text.size))
     == other.map(paper => (paper.path, paper.text.size))
 }
+
+test "a redraw's slip says whether it has changed, and doesn't name the old recipient" {
+  opening = "Gift exchange 2027\n\nAl, you are giving a present to Mary-Jo O'Neil."
+  expect slip(sample(), 0, 2, :to_member(2)).text
+    == "{opening}         \n\nThis is the same as on your last slip.\nKeep it a secret!\n"
+  expect slip(sample(), 0, 2, each(OldGift.to_member(1), OldGift.to_leaver)).text
+    == "{opening}\n\nThis has changed, so throw your last slip away.\nKeep it a secret!\n"
+  expect slip(sample(), 0, 2, :newcomer).text == "{opening}\n\nKeep it a secret!\n"
+}
+
+test "no redraw's file sizes depend on either draw, or on whose gift changed" (
+  seed: u32,
+  size: FamilySize,
+  before: u16,
+  after: u16,
+) {
+  group = organizer.make_up(seed, size, max_pairings: 0).meant
+  same = shuffled(size, 0).map(last => OldGift.to_member(last))
+  old_gifts = shuffled(size + 1, before)[..size].map(last => {
+    if last < size { OldGift.to_member(last) } else { OldGift.to_leaver }
+  })
+
+  one = for_redraw(group, shuffled(size, 0), 1, 100_000, same)
+  other = for_redraw(group, shuffled(size, after), Int(after) + 1, 100_000, old_gifts)
+  expect one.map(paper => (paper.path, paper.text.size))
+    == other.map(paper => (paper.path, paper.text.size))
+}
