@@ -36,6 +36,13 @@ spec fn was_read(file: cli.File, text: Text) -> Bool {
   any io.read_text(path, _) returned contents { path == file.path() and contents == text }
 }
 
+fn read_source(file: cli.File) -> Source {
+  claim if succeeds { was_read(file, result.text) }
+
+  text = io.read_text(file.path()) catch e { fail Failure.bad_input(e.unquoted()) }
+  Source { name: file.text(), text }
+}
+
 fn read_family(files: Files) -> Family {
   // The family comes from the text of every file that was named.
   claim if succeeds { family.parse returned result }
@@ -43,43 +50,38 @@ fn read_family(files: Files) -> Family {
     sources.size == files.size and every at, source in sources { was_read(files[at], source.text) }
   }
 
+  var sources = List<Source>()
+  for file in files { sources.push(read_source(file)) }
+  family.parse(sources) catch problem { fail Failure.bad_input(problem.message) }
+}
+
+fn give_notes(group: Family) {
   // Each name that may be a misspelling gets a note.
   claim if succeeds {
-    every name in result.strangers { note_stranger(name) returned _ }
+    every name in group.strangers { note_stranger(name) returned _ }
   }
 
   // So does each gift that an earlier draw lacks, and no other.
   claim if succeeds {
-    every gift in result.missing_gifts { note_missing_gift(gift: gift) returned _ }
+    every gift in group.missing_gifts { note_missing_gift(gift: gift) returned _ }
   }
 
-  claim before note_missing_gift(noted, gift) {
-    family.parse returned noted and noted.missing_gifts.has(gift)
-  }
+  claim before note_missing_gift(noted, gift) { noted == group and group.missing_gifts.has(gift) }
 
   // And so does each member whose name looks like several.
   claim if succeeds {
-    every name in result.names {
+    every name in group.names {
       if entries.looks_like_several(name) { note_one_person(name) returned _ }
     }
   }
 
   claim if succeeds { no_warning_was_lost() }
 
-  var sources = List<Source>()
-  for file in files {
-    text = io.read_text(file.path()) catch e { fail Failure.bad_input(e.unquoted()) }
-    sources.push(Source { name: file.text(), text })
-  }
-
-  group = family.parse(sources) catch problem { fail Failure.bad_input(problem.message) }
   for name in group.strangers { note_stranger(name) }
   for gift in group.missing_gifts { note_missing_gift(group, gift) }
   for name in group.names {
     if entries.looks_like_several(name) { note_one_person(name) }
   }
-
-  group
 }
 
 fn print(text: Str) {
@@ -149,9 +151,11 @@ spec fn was_warned_of_slip(group: Family, giver: Int) -> Bool {
   }
 }
 
-// Every command starts here. It reports the count and any gifts that might not be secret, or else
-// it gives advice and fails.
+// Every command starts here, once its input is accepted. After the notes, it reports the count and
+// any gifts that might not be secret, or else it gives advice and fails.
 fn survey(group: Family) -> Draws {
+  claim before report.summary(_, _) { give_notes(group) returned _ }
+  claim if succeeds { give_notes(group) returned _ }
   claim if succeeds { result.rules == group.rules() and result.count() > 0 }
   claim if fails :no_draw { draws.legal_draws(group.rules()).size == 0 }
   claim before report.summary(_, count) { count == draws.legal_draws(group.rules()).size }
@@ -195,6 +199,7 @@ fn survey(group: Family) -> Draws {
   claim before warn(_, _) { warn_of_slip never called }
   claim if succeeds { no_warning_was_lost() }
 
+  give_notes(group)
   legal = Draws.of(group.rules())
   print(report.summary(group, legal.count()))
   if legal.count() == 0 {
