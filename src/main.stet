@@ -7,7 +7,8 @@ import unix { Stderr }
 import ./draws { Draws }
 import ./entries
 import ./exclusions { Pairing, Rules }
-import ./family { Family, Gift, Source }
+import ./family { Family, Gift, OldDraw, Source }
+import ./keeping { OldGift }
 import ./papers { Paper }
 import ./remedies
 import ./report
@@ -15,9 +16,10 @@ import ./secrets
 
 // Counts the legal draws for a family's gift exchange, and picks one evenly.
 type Command =
-  | check(files: Files)              // count the legal draws, or say which exclusion to relax
-  | chances(files: Files)            // also print each pairing's exact chance
-  | draw(files: Files, DrawOptions)  // pick a draw, and write a private slip for each giver
+  | check(files: Files)                  // count the legal draws, or say which exclusion to relax
+  | chances(files: Files)                // also print each pairing's exact chance
+  | draw(files: Files, DrawOptions)      // pick a draw, and write a private slip for each giver
+  | redraw(files: Files, RedrawOptions)  // mend this year's draw, changing as few gifts as possible
 
 type Files = List<cli.File> where it.size > 0
 
@@ -26,8 +28,14 @@ data DrawOptions {
   number: Int?,   // write the draw with this number, in place of a random one
 }
 
+data RedrawOptions {
+  from: cli.File,  // this year's record, which is left as it is
+  out: cli.File,   // a new folder for the slips and the record
+}
+
 Command is cli.Cli
 DrawOptions is cli.Cli { out as "-o --out FOLDER", number as "--number N" }
+RedrawOptions is cli.Cli { from as "--from RECORD", out as "-o --out FOLDER" }
 
 // The ways that a run can fail. A text is the message for the user.
 type Failure = no_draw | bad_input(Text) | write_failed(Text)
@@ -53,6 +61,11 @@ fn read_family(files: Files) -> Family {
   var sources = List<Source>()
   for file in files { sources.push(read_source(file)) }
   family.parse(sources) catch problem { fail Failure.bad_input(problem.message) }
+}
+
+fn read_old_draw(file: cli.File, group: Family) -> OldDraw {
+  source = read_source(file)
+  family.parse_old_draw(source, group) catch problem { fail Failure.bad_input(problem.message) }
 }
 
 fn give_notes(group: Family) {
@@ -292,20 +305,41 @@ fn draw_names(group: Family, options: DrawOptions) {
   print(report.handout(group, options.out.text().trim_suffix("/")))
 }
 
+fn choose_redraw(rules: Rules, old_gifts: [OldGift]) -> List<Int> {
+  proved require old_gifts.size == rules.size and draws.legal_draws(rules).size > 0
+
+  best = Draws.of(keeping.narrow(rules, old_gifts))
+  best.pick(choose_number(none, best.count()))
+}
+
+fn redraw_names(group: Family, options: RedrawOptions) {
+  old_draw = read_old_draw(options.from, group)
+  legal = survey(group)
+  print(report.comings_and_goings(old_draw.left, old_draw.joined))
+  print_warning(report.redraw_warning)
+
+  draw = choose_redraw(legal.rules, old_draw.gifts)
+  number = legal.number_of(draw)
+  save(options.out, papers.for_redraw(group, draw, number, legal.count(), old_draw.gifts))
+  print(report.redraw_handout(group, options.out.text().trim_suffix("/"), options.from.text()))
+}
+
 spec fn no_warning_was_lost() -> Bool {
   every Stderr.write(_) returned outcome { outcome is :done }
 }
 
+spec fn saves(command: Command) -> Bool { command is :draw(_, _) | :redraw(_, _) }
+
 fn run(command: Command) {
-  // Only `draw` saves anything, and it draws for the family in the files that were named.
-  claim before save(_, _) { command is :draw(_, _) }
+  // Only `draw` and `redraw` save anything, and it's for the family in the files that were named.
+  claim before save(_, _) { saves(command) }
   claim before draw_names(group, options) {
     command is :draw(files, asked)
       and identical(options, asked)
       and any read_family(named) returned read { identical(named, files) and read == group }
   }
 
-  claim if succeeds and command is :draw(_, _) { save returned _ }
+  claim if succeeds and saves(command) { save returned _ }
   claim if succeeds and command is :chances(_) {
     any report.chances returned table { print(table) returned _ }
   }
@@ -328,6 +362,7 @@ fn run(command: Command) {
       print(report.chances(group, survey(group)))
     }
     :draw(files, options) => draw_names(read_family(files), options)
+    :redraw(files, options) => redraw_names(read_family(files), options)
   }
 }
 
@@ -337,13 +372,13 @@ fn report_error(exit_code: u8, message: Str) -> u8 {
 }
 
 fn main() -> u8 {
-  // A draw that exits with 0 has been saved, and there's no other way to write a file.
+  // A draw or a redraw that exits with 0 has been saved, and there's no other way to write a file.
   claim if result == 0 {
-    save returned _ or not (any cli.read<Command> returned command { command is :draw(_, _) })
+    save returned _ or not (any cli.read<Command> returned command { saves(command) })
   }
 
   claim never uses files except [files.read, save]
-  claim never uses save except [draw_names]
+  claim never uses save except [draw_names, redraw_names]
 
   command = cli.read<Command>("giftdraw") catch e { return cli.report(e) }
   run(command) catch failure {

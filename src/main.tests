@@ -465,3 +465,186 @@ test "any family's slips and record are of one legal draw, and the output doesn'
       == CommandResult { ..outcome, stdout: outcome.stdout.replace("random/", "chosen/") }
   })
 }
+
+const redraw: Str = "redraw family.txt --from old/record.txt --out new"
+
+const redraw_warning: Str = "warning: a redraw changes few gifts, so someone who left or has a new recipient may work out another's gift.\n"
+
+const redraw_handout: Str = """
+
+  Wrote 5 slips in new/slips. Pass each one on unread.
+  Keep new/record.txt unread too, and use it from now on in place of old/record.txt.
+
+  """
+
+const five: Str = "year: 2027\nhousehold: Ann, Bob\npeople: Cy, Dee, Eve\n"
+
+const five_summary: Str = "5 people in 2027: Ann, Bob, Cy, Dee and Eve.\nNo draw from last year was given.\nThere are 8 legal draws.\n"
+
+const without_gus: Str = "{five}never: Cy -> Bob\nnever: Dee -> Bob\n"
+
+const with_gus: Str = """
+  2027: Ann -> Gus
+  2027: Bob -> Cy
+  2027: Cy -> Ann
+  2027: Dee -> Eve
+  2027: Eve -> Dee
+  2027: Gus -> Bob
+  """
+
+// Runs a test's commands on a machine that starts with the two files that `redraw` names.
+fn with_old_draw(people: Str, record: Str, scene: fn()) {
+  files = [("family.txt", people.bytes), ("old/record.txt", record.bytes)]
+  scenarios.run(main, autostart: false, files: files, scene)
+}
+
+// Returns the lines of a slip that come after its gift.
+fn end_of_slip(giver: Str) -> Text {
+  slip = read_file("new/slips/{giver}.txt") else panic("{giver} has no slip")
+  slip.lines()[4..].join("\n")
+}
+
+const same_ending: Str = "This is the same as on your last slip.\nKeep it a secret!"
+const changed_ending: Str = "This has changed, so throw your last slip away.\nKeep it a secret!"
+
+test "redraw mends the draw when someone leaves, and prints no secret" with scenarios {
+  with_old_draw(without_gus, with_gus, () => {
+    expect run_command(redraw) == CommandResult {
+      stdout: "{five_summary}Left: Gus.\n{redraw_handout}",
+      stderr: "{run_command("check family.txt").stderr}{redraw_warning}",
+    }
+
+    expect open_slips("new", ["Ann", "Bob", "Cy", "Dee", "Eve"]) == [3, 2, 0, 4, 1]
+    for giver in ["Ann", "Eve"] { expect end_of_slip(giver) == changed_ending }
+    for giver in ["Bob", "Cy", "Dee"] { expect end_of_slip(giver) == same_ending }
+    expect read_file("new/slips/Gus.txt") is none
+    expect read_file("old/record.txt") == with_gus
+  })
+}
+
+test "a redraw's record counts next year, and can be redrawn in its turn" with scenarios {
+  with_old_draw(without_gus, with_gus, () => {
+    expect run_command(redraw).exit_code == 0
+    write_file("next.txt", "year: 2028\npeople: Ann, Bob, Cy, Dee, Eve\n")
+    chances = run_command("chances next.txt new/record.txt")
+    expect chances.exit_code == 0 and chances.stdout.contains("There are 13 legal draws.")
+    expect chances.stdout.lines().filter(line => line.ends_with("excluded")).join("\n") == """
+      Ann    Dee             0   0.0%  excluded
+      Bob    Cy              0   0.0%  excluded
+      Cy     Ann             0   0.0%  excluded
+      Dee    Eve             0   0.0%  excluded
+      Eve    Bob             0   0.0%  excluded
+      """
+
+    write_file("later.txt", five.replace("people:", "household: Ida, Hal\npeople:"))
+    expect run_command("redraw later.txt --from new/record.txt --out newer/") == CommandResult {
+      stdout: """
+        7 people in 2027: Ann, Bob, Ida, Hal, Cy, Dee and Eve.
+        No draw from last year was given.
+        There are 920 legal draws.
+        Joined: Ida and Hal.
+
+        Wrote 7 slips in newer/slips. Pass each one on unread.
+        Keep newer/record.txt unread too, and use it from now on in place of new/record.txt.
+
+        """,
+      stderr: redraw_warning,
+    }
+  })
+}
+
+test "redraw names who left and who joined, from a record that was typed by hand" with scenarios {
+  people = """
+    year: 2027
+    people: Ann, O'Neil, Cy, Dee, Hal
+    2026: Ann -> Cy
+    2026: Cy -> Dee
+    2026: Dee -> O'Neil
+    2026: O'Neil -> Ann
+    """
+  record = """
+    # Typed from the hat.
+
+    2027: ann -> Eve
+    2027: Gus -> ANN
+    2027: O’Neil -> Dee
+    2027: Cy -> O’Neil
+    2027: Eve -> Cy
+    2027: Dee -> Gus
+    """
+  with_old_draw(people, record, () => {
+    expect run_command(redraw) == CommandResult {
+      stdout: """
+        5 people in 2027: Ann, O'Neil, Cy, Dee and Hal.
+        Nobody may repeat a pairing from 2026.
+        There are 16 legal draws.
+        Left: Gus and Eve.
+        Joined: Hal.
+        {redraw_handout}
+        """,
+      stderr: "{run_command("check family.txt").stderr}{redraw_warning}",
+    }
+
+    for giver in ["O'Neil", "Cy"] { expect end_of_slip(giver) == same_ending }
+    expect end_of_slip("Hal") == "Keep it a secret!"
+  })
+}
+
+test "a redraw for new exclusions names nobody, and its warning comes last" with scenarios {
+  record =
+    "2027: Ann -> Cy\n2027: Bob -> Dee\n2027: Cy -> Bob\n2027: Dee -> Eve\n2027: Eve -> Ann\n"
+  with_old_draw("{five}never: Ann -> Cy\nnever: Ann -> Dee\n", record, () => {
+    outcome = run_command(redraw)
+    expect outcome.exit_code == 0 and outcome.stdout == "{five_summary}{redraw_handout}"
+    expect outcome.stderr.starts_with("warning: the exclusions force Ann to give to Eve, so ")
+    expect outcome.stderr.ends_with(redraw_warning)
+  })
+}
+
+test "a record that isn't a whole draw gets only an error, whatever the family's files would get"
+    with scenarios {
+  people = "year: 2027\npeople: Ann, Bob, Cy, Dee\n{each("", "2026: Ann -> Di", "household: A, B, C, D, E")}"
+  record = each(
+    "2026: Ann -> Bob\n2026: Bob -> Cy\n2026: Cy -> Dee\n2026: Dee -> Ann\n",
+    "2027: Ann -> Bob\n2027: Bob -> Cy\n2027: Cy -> Ann\n2027: Dee -> Gus\n",
+  )
+  with_old_draw(people, record, () => {
+    expect run_command(redraw) == CommandResult {
+      exit_code: 2,
+      stderr: "giftdraw: old/record.txt: expected a whole draw for 2027 and nothing else, in which each person gives once and receives once\n",
+    }
+
+    expect read_file("new/record.txt") is none
+  })
+}
+
+test "redraw needs a record that it can read, and takes no number" with scenarios {
+  with_old_draw(without_gus, with_gus, () => {
+    expect run_command("redraw family.txt --from x --out new")
+      == CommandResult { exit_code: 2, stderr: "giftdraw: x: no such file or folder\n" }
+    expect run_command("redraw family.txt --out new").exit_code == 2
+    expect run_command("{redraw} --number 1").exit_code == 2
+  })
+}
+
+test "with no legal draw, redraw gives the advice and nothing more" with scenarios {
+  record = "2027: Ann -> Cy\n2027: Bob -> Dee\n2027: Cy -> Bob\n2027: Dee -> Ann\n"
+  with_old_draw("year: 2027\nhousehold: Ann, Bob\npeople: Cy\n", record, () => {
+    expect run_command(redraw) == CommandResult {
+      exit_code: 1,
+      stdout: """
+        3 people in 2027: Ann, Bob and Cy.
+        No draw from last year was given.
+        There is no legal draw.
+
+        Any one of these options would allow a draw.
+
+        Option 1 allows 2 draws, and no pairing is forced:
+          change "household: Ann, Bob" to a people: line (family.txt:2)
+
+        """,
+    }
+
+    expect read_file("new/record.txt") is none
+  })
+}

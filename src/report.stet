@@ -49,6 +49,13 @@ pub fn summary(group: Family, draw_count: Int) -> Text {
   "{group.size()} people in {group.year}: {listing(group.names)}.\n{history(group)}{count}\n"
 }
 
+pub fn comings_and_goings(left: [Text], joined: [Text]) -> Text {
+  var text = ""
+  if not left.is_empty() { text.add("Left: {listing(left)}.\n") }
+  if not joined.is_empty() { text.add("Joined: {listing(joined)}.\n") }
+  text
+}
+
 pub fn stranger_note(name: Str) -> Text {
   "note: {name} is in an earlier draw but not in the family. If that's a misspelling, a pairing could repeat."
 }
@@ -73,6 +80,9 @@ pub fn slip_warning(group: Family, giver: Int, others: [Int]) -> Text {
   names = listing(others.map(other => group.names[other]))
   "warning: {group.names[giver]} could work out from their own slip who {names} drew."
 }
+
+// Saying who could work out what would tell the organizer whose gift changed.
+pub const redraw_warning: Str = "warning: a redraw changes few gifts, so someone who left or has a new recipient may work out another's gift."
 
 fn arrow(group: Family, pairing: Pairing) -> Text {
   "{group.names[pairing.giver]} -> {group.names[pairing.recipient]}"
@@ -111,12 +121,20 @@ pub fn advice(group: Family, options: [Remedy]) -> Text {
   text
 }
 
-// This leaves out the draw's number, which would give the whole draw away.
 pub fn handout(group: Family, folder: Str) -> Text {
+  handout_with(group, folder, "add it to the files next year")
+}
+
+pub fn redraw_handout(group: Family, folder: Str, old_record: Str) -> Text {
+  handout_with(group, folder, "use it from now on in place of {escaped(old_record)}")
+}
+
+// This leaves out the draw's number, which would give the whole draw away.
+fn handout_with(group: Family, folder: Str, ending: Str) -> Text {
   """
 
     Wrote {group.size()} slips in {escaped(folder)}/slips. Pass each one on unread.
-    Keep {escaped(folder)}/record.txt unread too, and add it to the files next year.
+    Keep {escaped(folder)}/record.txt unread too, and {ending}.
 
     """
 }
