@@ -3,7 +3,7 @@ import server/scenarios {
   CommandResult, check_all_or_nothing, check_concurrent, read_file, run_command, write_file,
 }
 import ./model { SampleSize }
-import ./organizer { Typed }
+import ./organizer { Typed, shuffled }
 
 const couples: Str = "year: 2027\nhousehold: Ann, Bob\nhousehold: Cy, Dee\n"
 
@@ -295,7 +295,8 @@ fn output_naming(name: Str) -> Text {
   write_file("{name}.fine", couples)
   write_file("{name}.stuck", "never: Ann -> Cy\nnever: Ann -> Dee\n")
   var output = ""
-  for command in ["check", "chances", "draw --out '{name}.out'"] {
+  mend = "redraw --from '{name}.out/record.txt' --out '{name}.new'"
+  for command in ["check", "chances", "draw --out '{name}.out'", mend] {
     output.add(run_command("{command} '{name}.fine' '{name}.stuck'").stdout)
     output.add(run_command("{command} '{name}.fine'").stdout)
   }
@@ -646,5 +647,115 @@ test "with no legal draw, redraw gives the advice and nothing more" with scenari
     }
 
     expect read_file("new/record.txt") is none
+  })
+}
+
+test "a redraw is one choice among all the draws that keep the most" {
+  old_gifts: List<OldGift> = [:to_member(1), :to_member(2), :to_member(0), :to_leaver]
+  for at, draw in [[1, 2, 3, 0], [1, 3, 0, 2], [3, 2, 0, 1]] {
+    Random.below.answer_next(at)
+    expect choose_redraw(Rules.of(4, []), old_gifts) == draw
+  }
+
+  expect Random.below.calls.map(call => call.args.n) == [3, 3, 3]
+}
+
+test "a redraw never writes over the folder that it starts from" with scenarios {
+  with_old_draw(without_gus, with_gus, () => {
+    outcome = run_command("redraw family.txt --from old/record.txt --out old")
+    expect outcome.exit_code == 3 and outcome.stdout == "{five_summary}Left: Gus.\n"
+    expect outcome.stderr.ends_with(
+      "giftdraw: old already exists, and a draw is never written over\n"
+    )
+    expect read_file("old/record.txt") == with_gus
+  })
+}
+
+// This family has just one best redraw, so every run saves the same files.
+test "a redraw and a draw at once never mix their slips" with scenarios {
+  with_old_draw(without_gus, with_gus, () => {
+    check_concurrent(redraw, "draw family.txt --out new --number 1")
+  })
+}
+
+test "whatever fails, all of the redraw is saved or none of it" with scenarios {
+  with_old_draw(without_gus, with_gus, () => check_all_or_nothing(redraw))
+}
+
+// Redraws from a shuffle of these givers, and returns each one's old recipient too.
+fn redraw_from(
+  typed: Typed,
+  givers: [Text],
+  order: u32,
+  out: Str,
+) -> (CommandResult, Map<Text, Text>) {
+  var before = Map<Text, Text>()
+  for at, recipient in shuffled(givers.size, order) { before[givers[at]] = givers[recipient] }
+  write_file("old", before.map((from, to) => "{typed.meant.year}: {from} -> {to}\n").join(""))
+  (run_command("redraw {write_files(typed)} --from old --out {out}"), before)
+}
+
+type Few = Int where 0 <= it <= 2
+
+// The people of an old draw: the family but for its first few, in the opposite order, and leavers.
+fn old_givers(names: [Text], joiners: Few, leavers: Few) -> List<Text> {
+  stayers = names[joiners..].reversed()
+  stayers + List.filled_by(max(leavers, 2 - stayers.size), n => "Gone{n}")
+}
+
+test "any family's redraw is one of the model's, and its slips and its number are true" (
+  seed: u32,
+  size: SampleSize,
+  joiners: Few,
+  leavers: Few,
+  order: u32,
+) with scenarios {
+  typed = organizer.make_up(seed, size, max_pairings: size)
+  names = typed.meant.names
+  all = model.all_draws(size, typed.meant.exclusions)
+  with_tool(() => {
+    files = write_files(typed)
+    checked = run_command("check {files}")
+    (outcome, before) = redraw_from(typed, old_givers(names, joiners, leavers), order, "new")
+    if all.is_empty() {
+      expect outcome == checked and read_file("new/record.txt") is none
+      return
+    }
+
+    expect outcome.exit_code == 0 and outcome.stdout.starts_with(checked.stdout)
+    expect outcome.stderr == "{checked.stderr}{redraw_warning}"
+
+    draw = open_slips("new", names)
+    expect model.keeping_most(all, names.map(name => names.find(try before.get(name)))).has(draw)
+    for giver, name in names {
+      expect end_of_slip(name) == match before.get(name) {
+        none => "Keep it a secret!"
+        some(last) => if last == names[draw[giver]] { same_ending } else { changed_ending }
+      }
+    }
+
+    number = (all.find(draw) else panic("the draw isn't legal")) + 1
+    expect run_command("draw {files} --out again --number {number}").exit_code == 0
+    expect read_file("new/record.txt") == read_file("again/record.txt")
+  })
+}
+
+test "nothing that the organizer sees of a redraw depends on who drew whom" (
+  seed: u32,
+  size: SampleSize,
+  joiners: Few,
+  leavers: Few,
+  order: u32,
+) with scenarios {
+  typed = organizer.make_up(seed, size, max_pairings: size)
+  givers = old_givers(typed.meant.names, joiners, leavers)
+  paths = typed.meant.names.map(name => "slips/{name}.txt") + ["record.txt"]
+  with_tool(() => {
+    (one, _) = redraw_from(typed, givers, 0, "one")
+    (other, _) = redraw_from(typed, givers, order, "other")
+    expect other == CommandResult { ..one, stdout: one.stdout.replace("one/", "other/") }
+    for path in paths {
+      expect read_file("one/{path}")?.size == read_file("other/{path}")?.size
+    }
   })
 }

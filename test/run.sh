@@ -94,3 +94,31 @@ for lines in '2026: P1 -> P22\n2026: P22 -> P1' '2026: P1 -> P2' 'people: Ann an
   expect_exit 3 sh -c '"$0" draw six doubtful --out unwarned 2> /dev/full' "$PROGRAM"
   [ ! -e unwarned ]
 done
+
+# Nor if the redraw's own warning is lost.
+expect_exit 3 sh -c '"$0" redraw six --from quiet/record.txt --out unwarned 2> /dev/full' "$PROGRAM"
+[ ! -e unwarned ]
+
+# When one of twenty makes way for a newcomer, one other gift changes, and no size shows whose.
+sed 's/P20/P21/' largest > replaced
+expect_exit 0 "$PROGRAM" redraw replaced --from xmas/record.txt --out mended
+expect_text out 'Left: P20.'
+expect_text out 'Joined: P21.'
+[ "$(grep -l 'This is the same' mended/slips/* | wc -l)" -eq 18 ]
+[ "$(grep -l 'This has changed' mended/slips/* | wc -l)" -eq 1 ]
+[ "$(for n in $(seq 10 19); do wc -c < "mended/slips/P$n.txt"; done | sort -u | wc -l)" -eq 1 ]
+[ -z "$(find mended ! -perm 600 ! -perm 700)" ]
+diff -r xmas again
+
+# A redraw's number is an ordinary one, even among the most draws that there can be.
+number=$(sed -n 's/^# Draw number \([0-9]*\) of.*/\1/p' mended/record.txt)
+expect_exit 0 "$PROGRAM" draw replaced --out fresh --number "$number"
+diff mended/record.txt fresh/record.txt
+
+# A newcomer can break into any of three gifts. A fair command misses one in 100 tries less than
+# once in 10^17 runs.
+crowd 4 > four
+for try in $(seq 100); do
+  expect_exit 0 "$PROGRAM" redraw four --from try1/record.txt --out "retry$try"
+done
+[ "$(cat retry*/record.txt | grep 'Draw number' | sort -u | wc -l)" -eq 3 ]
