@@ -181,13 +181,25 @@ fn Draws.next_recipient(self, start: ProofOnly<List<Int>>, taken: Int, edit to_s
 // Returns the number that picks this draw, by counting the draws that come before it.
 pub fn Draws.number_of(self, draw: [Int]) -> Int {
   proved require is_legal(@rules, draw)
+  claim legal_draws(@rules).get(result - 1) == draw
 
   var taken = 0, number = 1
   for giver, recipient in draw {
+    invariant is_subset_of(@rules, draw[..giver], taken) and taken.count_ones() == giver
+    invariant are_numbered_from(@rules, number, finishes(@rules, draw[..giver], 0))
+
     for earlier in 0..recipient {
-      if can_draw(@rules, giver, earlier, taken) { number += @ways[adding(taken, earlier)] }
+      invariant are_numbered_from(@rules, number, finishes(@rules, draw[..giver], earlier))
+
+      if can_draw(@rules, giver, earlier, taken) {
+        proof adding_grows(@rules.size, taken, earlier)
+        proof ways_count_finishes(@rules, draw[..giver] + [earlier], adding(taken, earlier), 0)
+        number += @ways[adding(taken, earlier)]
+      }
     }
 
+    proof adding_grows(@rules.size, taken, recipient)
+    prove draw[..giver + 1] == draw[..giver] + [recipient]
     taken = adding(taken, recipient)
   }
 

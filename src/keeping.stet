@@ -4,8 +4,10 @@
 // giver. A giver may draw only their best buys, and prices go up wherever too many givers are
 // crowded together. Every draw pays the same prices in all, so once everyone can have a best buy,
 // the draws in which they do are those that keep the most.
+part proofs/bidding
+
 import ./draws { legal_draws }
-import ./exclusions { Rules, max_people }
+import ./exclusions { Rules, is_legal, max_people }
 import ./matching
 
 // Whom a family member had in the draw that's being mended.
@@ -13,14 +15,42 @@ pub type OldGift = newcomer | to_leaver | to_member(recipient: Int)
 
 type Prices = [Int; max_people]
 
+// The number of givers who have the same recipient again.
+spec fn kept_count(old_gifts: [OldGift], draw: [Int]) -> Int {
+  range_list(0, draw.size).count(giver => {
+    old_gifts.get(giver) is some(:to_member(last)) and draw.get(giver) == last
+  })
+}
+
+// No legal draw keeps more of the old gifts than this one.
+pub spec fn keeps_most(rules: Rules, old_gifts: [OldGift], draw: [Int]) -> Bool {
+  every other in legal_draws(rules) { kept_count(old_gifts, other) <= kept_count(old_gifts, draw) }
+}
+
+// The narrow rules' draws are the legal ones that keep the most, each of them once.
+pub spec fn leaves_the_best(narrowed: Rules, rules: Rules, old_gifts: [OldGift]) -> Bool {
+  legal_draws(narrowed).size > 0
+    and (every draw in legal_draws(narrowed) {
+      legal_draws(rules).has(draw) and keeps_most(rules, old_gifts, draw)
+    })
+    and every draw in legal_draws(rules) {
+      if keeps_most(rules, old_gifts, draw) { legal_draws(narrowed).count_of(draw) == 1 }
+    }
+}
+
 // `old_gifts` has one for each giver.
 pub fn narrow(rules: Rules, old_gifts: [OldGift]) -> Rules {
   proved require old_gifts.size == rules.size and legal_draws(rules).size > 0
+  claim leaves_the_best(result, rules, old_gifts)
 
   var prices: Prices = [0; max_people]
   loop {
     narrowed = best_buys(rules, old_gifts, prices)
-    :crowded(recipients) = matching.search(narrowed) else return narrowed
+    :crowded(recipients) = matching.search(narrowed) else {
+      proof best_buys_keep_most(narrowed, rules, old_gifts, prices)
+      return narrowed
+    }
+
     for recipient in 0..rules.size {
       if recipients[recipient] { prices[recipient] += 1 }
     }
@@ -28,10 +58,13 @@ pub fn narrow(rules: Rules, old_gifts: [OldGift]) -> Rules {
 }
 
 fn best_buys(rules: Rules, old_gifts: [OldGift], prices: Prices) -> Rules {
+  proved require old_gifts.size == rules.size
+  claim allows_best_buys(result, rules, old_gifts, prices)
+
   var allowed = [[false; max_people]; max_people]
   for giver in 0..rules.size {
     for recipient in 0..rules.size {
-      allowed[giver][recipient] = is_best_buy(rules, giver, old_gifts[giver], prices, recipient)
+      allowed[giver][recipient] = is_best_buy(rules, old_gifts, prices, giver, recipient)
     }
   }
 
@@ -40,11 +73,15 @@ fn best_buys(rules: Rules, old_gifts: [OldGift], prices: Prices) -> Rules {
 
 fn is_best_buy(
   rules: Rules,
-  giver: Int,
-  old_gift: OldGift,
+  old_gifts: [OldGift],
   prices: Prices,
+  giver: Int,
   recipient: Int,
 ) -> Bool {
+  require 0 <= giver < old_gifts.size
+  claim result == is_best(rules, old_gifts, prices, giver, recipient)
+
+  old_gift = old_gifts[giver]
   rules.allows(giver, recipient) and every other in 0..rules.size {
     not rules.allows(giver, other)
       or gain(old_gift, prices, other) <= gain(old_gift, prices, recipient)

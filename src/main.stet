@@ -64,6 +64,12 @@ fn read_family(files: Files) -> Family {
 }
 
 fn read_old_draw(file: cli.File, group: Family) -> OldDraw {
+  claim if succeeds {
+    family.parse_old_draw returned result and result.gifts.size == group.size()
+  }
+
+  claim before family.parse_old_draw(source, now) { was_read(file, source.text) and now == group }
+
   source = read_source(file)
   family.parse_old_draw(source, group) catch problem { fail Failure.bad_input(problem.message) }
 }
@@ -110,6 +116,8 @@ fn print_warning(text: Str) {
   claim if succeeds {
     any Stderr.write(bytes) returned outcome { bytes == "{text}\n".bytes and outcome is :done }
   }
+
+  claim if succeeds { no_warning_was_lost() }
 
   if Stderr.write("{text}\n") is :failed(_) {
     fail Failure.write_failed("couldn't print a warning")
@@ -220,7 +228,10 @@ fn survey(group: Family) -> Draws {
     fail Failure.no_draw
   }
 
-  for pairing in legal.forced() { warn(group, pairing) }
+  forced = legal.forced()
+  for pairing in forced { warn(group, pairing) }
+  prove every pairing in forced { warn(pairing: pairing) returned _ }
+
   for giver in 0..group.size() {
     invariant every earlier in 0..giver { was_warned_of_slip(group, earlier) }
 
@@ -307,12 +318,69 @@ fn draw_names(group: Family, options: DrawOptions) {
 
 fn choose_redraw(rules: Rules, old_gifts: [OldGift]) -> List<Int> {
   proved require old_gifts.size == rules.size and draws.legal_draws(rules).size > 0
+  claim if succeeds {
+    exclusions.is_legal(rules, result) and keeping.keeps_most(rules, old_gifts, result)
+  }
+
+  // It's one even choice from a list that has each such draw once.
+  claim choose_number.calls.size <= 1
+  claim if succeeds {
+    any keeping.narrow(_, _) returned narrowed {
+      keeping.leaves_the_best(narrowed, rules, old_gifts)
+        and any choose_number(asked, count) returned chosen {
+          asked is none
+            and count == draws.legal_draws(narrowed).size
+            and draws.legal_draws(narrowed).get(chosen - 1) == result
+        }
+    }
+  }
 
   best = Draws.of(keeping.narrow(rules, old_gifts))
+  proof draws.each_listed_draw_is_legal(rules)
   best.pick(choose_number(none, best.count()))
 }
 
 fn redraw_names(group: Family, options: RedrawOptions) {
+  // Nothing is printed until the record has been accepted.
+  claim before read_old_draw(file, now) { identical(file, options.from) and now == group }
+  claim before survey(surveyed) { surveyed == group and read_old_draw returned _ }
+  claim before read_old_draw(_, _) { print never called and print_warning never called }
+  claim before report.comings_and_goings(left, joined) {
+    any read_old_draw returned read { left == read.left and joined == read.joined }
+  }
+
+  // One draw is chosen, for this family and its old gifts, once every warning has been given.
+  claim choose_redraw.calls.size <= 1
+  claim before choose_redraw(rules, old_gifts) {
+    rules == group.rules()
+      and (any read_old_draw returned read { old_gifts == read.gifts })
+      and survey returned _
+      and last print_warning(text) returned _
+      and text == report.redraw_warning
+  }
+
+  // The slips are of that draw and those old gifts, and the record has the draw's ordinary number.
+  spec all = draws.legal_draws(group.rules())
+  claim before papers.for_redraw(drawn_for, draw, number, count, old_gifts) {
+    drawn_for == group
+      and choose_redraw returned draw
+      and (any read_old_draw returned read { old_gifts == read.gifts })
+      and count == all.size
+      and all.get(number - 1) == draw
+  }
+
+  // A run that succeeds has saved them, once, where it was asked to. It doesn't say so any sooner.
+  claim before save(out, files) {
+    out.path() == options.out.path() and papers.for_redraw returned files
+  }
+
+  claim if succeeds { save returned _ }
+  claim save.calls.size <= 1
+  claim before report.redraw_handout(_, _, _) { save returned _ }
+
+  claim before save(_, _) { no_warning_was_lost() }
+  claim if succeeds { no_warning_was_lost() }
+
   old_draw = read_old_draw(options.from, group)
   legal = survey(group)
   print(report.comings_and_goings(old_draw.left, old_draw.joined))
@@ -335,6 +403,12 @@ fn run(command: Command) {
   claim before save(_, _) { saves(command) }
   claim before draw_names(group, options) {
     command is :draw(files, asked)
+      and identical(options, asked)
+      and any read_family(named) returned read { identical(named, files) and read == group }
+  }
+
+  claim before redraw_names(group, options) {
+    command is :redraw(files, asked)
       and identical(options, asked)
       and any read_family(named) returned read { identical(named, files) and read == group }
   }

@@ -93,3 +93,8 @@ proof fn looser_rules_keep_finishes(strict: Rules, loose: Rules, start: [Int], l
     looser_rules_keep_finishes(strict, loose, start + [least], 0)
   }
 }
+
+// These draws come one after another among the legal ones, and the first has this number.
+spec fn are_numbered_from(rules: Rules, number: Int, run: [List<Int>]) -> Bool {
+  every at, draw in run { legal_draws(rules).get(number - 1 + at) == draw }
+}

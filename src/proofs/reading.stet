@@ -18,3 +18,13 @@ proof fn line_is_enforced(lines: [Line], group: Family, entry: Entry, giver: Int
     }
   }
 }
+
+// The map takes each line's giver to its recipient, and has nothing else.
+spec fn has_the_gifts(recipients: Map<Text, Text>, lines: [Line]) -> Bool {
+  (every line in lines { recipients.get(giver_key(line)) == recipient_key(line) })
+    and every giver, _ in recipients { gives(lines, giver) }
+}
+
+spec fn are_keys_of(keys: [Text], names: [Text]) -> Bool {
+  keys.size == names.size and every person, name in names { keys[person] == entries.name_key(name) }
+}
