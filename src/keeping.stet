@@ -4,11 +4,11 @@
 // giver. A giver may draw only their best buys, and prices go up wherever too many givers are
 // crowded together. Every draw pays the same prices in all, so once everyone can have a best buy,
 // the draws in which they do are those that keep the most.
-part proofs/bidding
+part proofs/bidding, proofs/closing
 
 import ./draws { legal_draws }
 import ./exclusions { Rules, is_legal, max_people }
-import ./matching
+import ./matching { Tried }
 
 // Whom a family member had in the draw that's being mended.
 pub type OldGift = newcomer | to_leaver | to_member(recipient: Int)
@@ -42,19 +42,37 @@ pub spec fn leaves_the_best(narrowed: Rules, rules: Rules, old_gifts: [OldGift])
 pub fn narrow(rules: Rules, old_gifts: [OldGift]) -> Rules {
   proved require old_gifts.size == rules.size and legal_draws(rules).size > 0
   claim leaves_the_best(result, rules, old_gifts)
+  claim terminates
 
   var prices: Prices = [0; max_people]
+  spec var caps = range_list(0, rules.size).map(_ => 1)
   loop {
+    invariant are_caps(caps, rules, old_gifts, prices)
+    decreases ceiling(caps, prices)
+
+    proof ceiling_is_not_negative(caps, rules, old_gifts, prices)
     narrowed = best_buys(rules, old_gifts, prices)
     :crowded(recipients) = matching.search(narrowed) else {
       proof best_buys_keep_most(narrowed, rules, old_gifts, prices)
       return narrowed
     }
 
-    for recipient in 0..rules.size {
-      if recipients[recipient] { prices[recipient] += 1 }
-    }
+    dearer = raised(prices, recipients)
+    proof raising_lowers_the_ceiling(caps, narrowed, rules, old_gifts, prices, dearer, recipients)
+    spec caps = lowered(caps, narrowed, recipients)
+    prices = dearer
   }
+}
+
+fn raised(prices: Prices, recipients: Tried) -> Prices {
+  claim is_raised(result, prices, recipients)
+
+  var dearer = prices
+  for recipient in 0..max_people {
+    if recipients[recipient] { dearer[recipient] += 1 }
+  }
+
+  dearer
 }
 
 fn best_buys(rules: Rules, old_gifts: [OldGift], prices: Prices) -> Rules {

@@ -28,6 +28,8 @@ pub fn any_draw(rules: Rules) -> List<Int>? {
 pub fn search(rules: Rules) -> Outcome {
   claim if result is :found(draw) { is_legal(rules, draw) }
   claim (result is :crowded(_)) == (legal_draws(rules).size == 0)
+  claim if result is :crowded(recipients) { is_crowded(rules, recipients) }
+  claim terminates
 
   var draw = List<Int>()
   for giver in 0..rules.size {
@@ -38,6 +40,7 @@ pub fn search(rules: Rules) -> Outcome {
     var tried: Tried = [false; max_people]
     if not find_recipient(rules, giver, edit draw, edit tried) {
       proof a_dead_end_leaves_no_draw(rules, draw, giver, tried)
+      proof a_dead_end_is_crowded(rules, draw, giver, tried)
       return :crowded(tried)
     }
   }
@@ -50,6 +53,7 @@ pub fn search(rules: Rules) -> Outcome {
 // with the draw as it was, if there's none.
 fn find_recipient(rules: Rules, giver: Int, edit draw: List<Int>, edit tried: Tried) -> Bool {
   proved require is_legal_but_for(rules, draw, giver)
+  decreases untried_count(rules, tried)
   claim draw.size == (old draw).size
   claim if result { is_legal_start(rules, draw) }
   claim if not result {
@@ -63,6 +67,7 @@ fn find_recipient(rules: Rules, giver: Int, edit draw: List<Int>, edit tried: Tr
 
     if tried[recipient] or not rules.allows(giver, recipient) { continue }
     tried[recipient] = true
+    proof trying_uses_one_up(rules, old tried, tried, recipient)
     holder = draw.find(recipient) else {
       draw[giver] = recipient
       return true

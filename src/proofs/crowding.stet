@@ -12,7 +12,7 @@ spec fn is_legal_but_for(rules: Rules, draw: [Int], giver: Int) -> Bool {
     }
 }
 
-spec fn has_tried_all(rules: Rules, giver: Int, tried: Tried) -> Bool {
+pub spec fn has_tried_all(rules: Rules, giver: Int, tried: Tried) -> Bool {
   every recipient in 0..rules.size {
     if rules.allows(giver, recipient) { tried[recipient] }
   }
@@ -60,4 +60,36 @@ proof fn a_dead_end_leaves_no_draw(rules: Rules, draw: [Int], giver: Int, tried:
 
 spec fn is_stuck(draw: [Int], giver: Int, tried: Tried, one: Int) -> Bool {
   one == giver or (draw.get(one) is some(recipient) and tried.get(recipient) == true)
+}
+
+// More givers may draw only from these recipients than there are of them.
+pub spec fn is_crowded(rules: Rules, recipients: Tried) -> Bool {
+  range_list(0, rules.size).count(giver => has_tried_all(rules, giver, recipients))
+    > range_list(0, rules.size).count(person => recipients.get(person) == true)
+}
+
+// Each recipient who's been tried has a stuck giver of their own, and so has `nobody`.
+proof fn a_dead_end_is_crowded(rules: Rules, draw: [Int], giver: Int, tried: Tried) {
+  require is_legal_but_for(rules, draw, giver), has_tried_all(rules, giver, tried)
+  require is_dead_end(rules, draw, [false; max_people], tried)
+  claim is_crowded(rules, tried)
+
+  spec held = range_list(0, rules.size).filter(person => tried.get(person) == true) + [nobody]
+  spec stuck = range_list(0, rules.size).filter(one => has_tried_all(rules, one, tried))
+  prove every person in held { draw.find(person) is some(holder) and stuck.has(holder) }
+  prove held.all_distinct(person => person)
+  pigeonhole(held, person => draw.find(person) else nobody, stuck)
+}
+
+spec fn untried_count(rules: Rules, tried: Tried) -> Int {
+  range_list(0, rules.size).count(person => tried.get(person) == false)
+}
+
+proof fn trying_uses_one_up(rules: Rules, before: Tried, after: Tried, recipient: Int) {
+  require 0 <= recipient < rules.size, not before[recipient], after[recipient]
+  require every person in 0..rules.size {
+    if before[person] { after[person] }
+  }
+
+  claim untried_count(rules, after) < untried_count(rules, before)
 }
