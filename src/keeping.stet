@@ -47,6 +47,7 @@ pub fn narrow(rules: Rules, old_gifts: [OldGift]) -> Rules {
   var prices: Prices = [0; max_people]
   spec var caps = range_list(0, rules.size).map(_ => 1)
   loop {
+    // No giver can gain more than their cap. proofs/closing says why that ends the loop.
     invariant are_caps(caps, rules, old_gifts, prices)
     decreases ceiling(caps, prices)
 

@@ -26,7 +26,6 @@ pub fn parse_old_draw(source: Source, group: Family) -> OldDraw {
   }
 
   keys = group.names.map(name => entries.name_key(name))
-  prove are_keys_of(keys, group.names)
   var gifts = List<OldGift>(), joined = List<Text>()
   for person, name in group.names {
     invariant gifts.size == person
@@ -65,7 +64,6 @@ fn recipients_in(lines: [Line], year: Year) -> Map<Text, Text>? {
 
   if lines.is_empty() or recipients.any((giver, _) => not drawn.has(giver)) { return none }
   if drawn.any(recipient => not recipients.has(recipient)) { return none }
-  prove every line in lines { receives(lines, recipient_key(line)) }
   prove every line in lines { drawn.has(recipient_key(line)) }
   prove every line in lines { recipients.has(recipient_key(line)) }
   prove every line in lines { gives(lines, recipient_key(line)) }
@@ -81,7 +79,6 @@ fn leavers(lines: [Line], names: [Text]) -> List<Text> {
   claim result == lines.filter_map(line => leaver_on(line, names))
 
   members = names.map(name => entries.name_key(name))
-  prove are_keys_of(members, names)
   var left = List<Text>()
   for at, line in lines {
     invariant left == lines[..at].filter_map(each => leaver_on(each, names))

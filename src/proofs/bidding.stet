@@ -116,6 +116,5 @@ proof fn best_buys_keep_most(narrowed: Rules, rules: Rules, old_gifts: [OldGift]
     if keeps_most(rules, old_gifts, draw) { legal_draws(narrowed).count_of(draw) == 1 }
   } by {
     best_buys_win(narrowed, rules, old_gifts, prices, legal_draws(narrowed)[0], draw)
-    draws.each_legal_draw_is_listed_once(narrowed, draw)
   }
 }

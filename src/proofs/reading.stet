@@ -24,7 +24,3 @@ spec fn has_the_gifts(recipients: Map<Text, Text>, lines: [Line]) -> Bool {
   (every line in lines { recipients.get(giver_key(line)) == recipient_key(line) })
     and every giver, _ in recipients { gives(lines, giver) }
 }
-
-spec fn are_keys_of(keys: [Text], names: [Text]) -> Bool {
-  keys.size == names.size and every person, name in names { keys[person] == entries.name_key(name) }
-}
