@@ -3,7 +3,8 @@
 Draws names for a family's gift exchange, for 2 to 20 people. It counts every legal draw, picks one
 evenly, and writes a private slip for each giver. It warns when the exclusions force a pairing, or
 could let a giver work out another's gift from their own slip. It says which exclusion to relax if
-there's no draw at all.
+there's no draw at all. If someone drops out or joins later, it mends the draw and changes as few
+gifts as it can.
 
 ## Running it
 
@@ -15,11 +16,12 @@ Build it with `stet build`, which writes tmp/main. Then try it on the family in 
 
 - `check` counts the legal draws. If there are none, it lists edits that would allow one, with those
   that give away the fewest secrets first. Each edit has the file and line of every copy that has to
-  go. The other two commands begin by doing the same.
+  go. The other commands begin by doing the same.
 - `chances` prints each pairing's chance, as an exact fraction.
 - `draw` makes a new folder that only you can open. Pass on each file in its slips/ unread. Its
   record.txt has the whole draw and its number, and `--number N` writes that same draw again from the
   same files.
+- `redraw` mends a draw whose slips are out, as described below.
 
 Each command takes several files, and reads them as one. So next year, change the `year:` line and
 name record.txt after the family's file. The organizer needn't open it, but `chances` and advice show
@@ -27,8 +29,35 @@ earlier pairings, and a warning can let them be worked out.
 
 The exit code is 0 for success, even with warnings, 1 if there's no legal draw, 2 for wrong input, and
 3 if something couldn't be written. Warnings go to standard error, and if they can't, nothing is drawn.
-A closed pipe, as with `| head`, ends the command with 141. If `draw` loses only its last lines of
-output, the draw has been saved, so look for the folder before you draw again.
+A closed pipe, as with `| head`, ends the command with 141. If `draw` or `redraw` loses only its last
+lines of output, the draw has been saved, so look for the folder before you draw again.
+
+## When someone drops out or joins
+
+Edit the family's file to say who's in it now, and what's excluded. Then name this year's record:
+
+    tmp/main redraw examples/family.txt --from tmp/2027/record.txt --out tmp/2027-again
+
+Of all the legal draws, `redraw` takes those in which the most givers keep their recipient, and picks
+one evenly. It prints who left and who joined. Check those names before you pass anything on, since a
+misspelled one shows up as both.
+
+Everyone gets a new slip, or you could tell whose gift changed. Those who were in the old record are
+told whether theirs is the same or has changed. From then on, use the new record in place of the old
+one, which is left as it was. Its number is an ordinary one, so `draw --number N` gives the same gifts.
+
+The old record can come from `draw` or `redraw`, or be typed by hand in lines such as
+`2027: Ann -> Cy`. It has to be a whole draw: only this year's gifts, comments and blank lines, with
+everyone in it giving once and receiving once. If it isn't, the error doesn't say who or which line,
+since that could give a gift away. Those who left are printed in the order of its lines, so if someone
+types it for you, have them go down the list of people, and not from each giver to their recipient.
+
+**A redraw is less secret than a fresh draw,** and always warns of that. If Ann had Gus, Gus had Bob,
+and Gus leaves, then Ann most likely gets Bob. So Gus can guess that whoever had him now has Bob, and
+Ann that Gus had Bob. Likewise, if Ann's new recipient is Hal, who has just joined, she can guess that
+Hal has her old one. Where the exclusions are tight, anyone who knows them may work out more, including
+you and those whose slips are the same. The other warnings count only what a fresh draw would give
+away. A fresh `draw` avoids all this, since it owes nothing to the old one, but changes most gifts.
 
 ## The family's file
 
@@ -62,8 +91,8 @@ Some slips of the hand get a note on standard error, and the command goes on:
 Files that are refused get only the error, and no notes.
 
 Sixteen people take under a second to count or draw, and a second or two to get advice on hundreds of
-exclusions. Each further person doubles that: twenty take about half a second to check or draw,
-and about half a minute for such advice.
+exclusions. Each further person doubles that: twenty take about half a second to check, draw or
+redraw, and about half a minute for such advice.
 
 ## What's proved
 
@@ -85,8 +114,8 @@ stops.
   `<0.1%` or `>99.9%`. The layout and the marks "excluded" and "forced" are only tested.
 - **The warnings.** Before any slip is saved or any command succeeds, standard error has had a warning
   for each forced pairing and no other. After those, it has had a warning of every gift that another
-  giver could work out from their own slip, and of no other. Their words, including the names, are
-  only tested, and so is that each such giver gets one line, in order.
+  giver could work out from their own slip in a fresh draw, and of no other. Their words, including
+  the names, are only tested, and so is that each such giver gets one line, in order.
 - **The notes.** By then it has also had a note for each unknown name in a remembered draw, for each
   gift that such a draw lacks and no other, and for each name that was found to look like several.
   Finding those last is only tested, as are the words. Every warning and note is written before a
@@ -100,21 +129,33 @@ stops.
   and no third person. Its file's name fits in 255 bytes, and neither that name nor its size depends
   on the recipient. The record has the draw's number and a line for each gift, under this year. That
   those lines read back as next year's exclusions is only tested.
-- **The save.** A `draw` that exits with 0 has saved one folder, at `--out`, with a file for each slip
-  and for the record. It doesn't say so any sooner, and no other command writes a file. The proof
-  stops at the library's report of success. What the files on the disk hold is only tested.
+- **The old record.** If its lines are understood, it's accepted exactly when it's a whole draw for
+  this year. Each family member's old gift is the one on their line. Who left and who joined go by its
+  givers alone. Splitting a line and matching spellings are only tested, as above.
+- **The redraw.** It's legal, and no legal draw keeps more of the old gifts. It's one choice from a
+  list that has each such draw once, and the search for that list ends. That the choice is even is up
+  to the system's random source. The redraw's own warning is the last before that choice, and the new
+  record has the draw's ordinary number.
+- **A redraw's slips.** Each says truly whether its giver's recipient has changed, and a newcomer's
+  says neither. It names nobody but the giver and the new recipient. Neither its file's name nor its
+  size depends on the old recipient, the new one, or whether they differ.
+- **The save.** A `draw` or `redraw` that exits with 0 has saved one folder, at `--out`, with a file
+  for each slip and for the record. It doesn't say so any sooner, and no other command writes a file.
+  The proof stops at the library's report of success. What the files on the disk hold is only tested.
 
 ## What's only tested
 
 Generated families cover the parts named above. Files and records are read for up to 20 people. Whole
-draws, warnings, printed chances and followed advice are compared with a model that tries every
-order, for up to 6. Fixed cases go up to 20. These are only tested too:
+draws, redraws, warnings, printed chances and followed advice are compared with a model that tries
+every order, for up to 6. Fixed cases go up to 20. These are only tested too:
 
 - That wrong files are refused, and the wording of the summary, the notes and the errors.
 - That control characters in a file's or a folder's name are escaped.
 - That advice offers whole years, and that exclusions which are dropped together as a last resort are
   all needed. A smaller set may exist.
 - That neither what `draw` prints nor the record's size depends on which draw was picked.
+- That what `redraw` prints, its exit code and its record's size don't depend on who drew whom, before
+  or after, and that the old record is left as it was.
 - That the folder is private, is saved whole or not at all, and never replaces another.
 
 Overflow and indexes are checked as the program runs, wherever they aren't proved safe.
