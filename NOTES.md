@@ -1,11 +1,8 @@
 # Notes
 
 ## Open questions
-- **Should the redraw's warning also cover someone whose slip is the same?** It speaks of those who
-  left or have a new recipient. Where the exclusions are tight, knowing that few gifts changed can
-  help anyone. Naming them would depend on who drew whom, so README.md only explains it.
-- **Should those who left be sorted?** They're in the order of the record's givers. If someone else
-  typed the record by following each gift around the circle, that order hints at who drew whom.
+- **Should the error for an unknown line list `wish:`?** It lists the other kinds of line. It's left as
+  it was, since files with no wishes have to give just what they did before.
 
 ## Rules that must always hold
 1. Everyone gives once and receives once.
@@ -27,6 +24,10 @@
 13. Each slip of a redraw says truly whether its giver's recipient has changed, and never names the
     old one.
 14. The record that a redraw starts from is never altered.
+15. A slip has all of its recipient's wishes, in the order given, and nobody else's. Its size doesn't
+    show whose they are, in a draw or a redraw.
+16. Wishes never change the count, a chance, a warning or a draw's number. They aren't printed, and
+    aren't in the record.
 
 ## Other rules that a user would notice
 - Two people may draw each other.
@@ -56,6 +57,13 @@
   who gives but doesn't receive. A line counts even if the name at its other end is unknown.
 - A name with the word `and` between spaces, or any of `& ; ， 、`, is one person, since a couple may
   take part as one. A family member who has such a name gets a note.
+- A wish's control characters are the same as a name's, so they include a tab and the marks that change
+  the direction of text. An unusual line break in the middle of a `wish:` line gets that error too.
+  Tabs around a wish count as spaces.
+- A wish with no name, or with one that nobody could have, gets the same error as a `never:` line.
+- A wish that's given twice is on the slip twice.
+- The spaces that hide the length of the wishes go at the end of a slip's last line, where they can't
+  push anything out of sight.
 - A year has four digits, and a draw that's supplied has to be from before this one's.
 - Advice offers each exclusion that's enough alone, and each remembered year that's enough as a whole.
   If no one exclusion is enough, it also offers a set. It would rather give up older draws than newer
@@ -69,6 +77,9 @@
   point to a person. A gift that's typed twice counts as giving twice. A line that can't be understood
   is reported first.
 - The old record may have any number of people, even if none of them is still in the family.
+- Those who left are printed in the order of the record's givers, and aren't sorted.
+- The redraw's warning speaks only of those who left or have a new recipient. README.md explains what
+  others may work out.
 - Someone who joined gets an ordinary slip. Someone whose recipient left is told that theirs changed.
 - Control characters in a file's or a folder's name are printed as escapes, such as `\x1b`. A tab is
   left as it is, as in an error about a line.
