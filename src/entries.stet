@@ -14,6 +14,7 @@ pub type Entry =
   | people(names: List<Text>)
   | barred(giver: Text, recipient: Text)
   | drew(year: Year, giver: Text, recipient: Text)
+  | wish(name: Text, wish: Text)
 
 pub table Mistake | message: Str {
   unknown_line    | "expected a line that starts with year:, household:, people:, never:, remember: or an earlier year, such as 2026:"
@@ -25,19 +26,29 @@ pub table Mistake | message: Str {
   hash_in_name    | "a name can't have a #. If this one starts a comment, put a space after it"
   missing_name    | "a name is missing"
   bad_name        | "a name can't start with a dot, or have a control character or any of , : / \\ < >"
+  bad_wish        | "expected a name and a wish, as in wish: Ann: a warm scarf"
+  control_in_wish | "a wish can't have a control character, such as a tab or an unusual line break"
 }
 
 // Returns none for a line that's blank, or only a comment.
 pub fn parse(line: Str) -> Entry? {
-  // What an editor shows as the next line would otherwise be lost in this one's comment.
-  if unicode.trim(line).chars.any(is_line_break) { fail Mistake.odd_line_break }
+  // What an editor shows as the next line would otherwise be lost in this one's wish or comment.
+  has_line_break = unicode.trim(line).chars.any(is_line_break)
+
+  // A wish's line has no comment.
+  if line.cut(':') is (label, some(rest)) and keyword_of(label) == "wish" {
+    if has_line_break { fail Mistake.control_in_wish }
+    return parse_wish(rest)
+  }
+
+  if has_line_break { fail Mistake.odd_line_break }
 
   (content, comment) = line.cut('#')
   if unicode.trim(content).is_empty() { return none }
   if comment is some(text) and could_continue_a_name(text) { fail Mistake.hash_in_name }
 
   (label, some(rest)) = content.cut(':') else fail Mistake.unknown_line
-  keyword = unicode.trim(label).lower_ascii()
+  keyword = keyword_of(label)
   value = unicode.trim(rest)
   match keyword {
     "year" => :this_year(parse_year(value) else fail Mistake.bad_year)
@@ -55,6 +66,8 @@ pub fn parse(line: Str) -> Entry? {
     }
   }
 }
+
+fn keyword_of(label: Str) -> Text { unicode.trim(label).lower_ascii() }
 
 fn is_line_break(char: Char) -> Bool {
   char is '\u{b}' | '\u{c}' | '\r' | '\u{85}' | '\u{2028}' | '\u{2029}'
@@ -78,6 +91,14 @@ fn parse_pairing(text: Str) -> (Text, Text) {
   names = (parse_name(giver), parse_name(recipient))
   if name_key(names.0) == name_key(names.1) { fail Mistake.same_person }
   names
+}
+
+fn parse_wish(text: Str) -> Entry {
+  (name, some(rest)) = text.cut(':') else fail Mistake.bad_wish
+  wish = unicode.trim(rest)
+  if wish.is_empty() { fail Mistake.bad_wish }
+  if wish.chars.any(char => char.is_unsafe_to_print()) { fail Mistake.control_in_wish }
+  :wish(parse_name(name), wish)
 }
 
 // A name has to be safe to print, to name a slip's file, and to read back from a draw's record.

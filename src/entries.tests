@@ -65,6 +65,7 @@ fn retyped(entry: Entry) -> Text {
   match entry {
     :household(names) | :people(names) => names.join(",")
     :barred(giver, recipient) | :drew(_, giver, recipient) => "{giver}->{recipient}"
+    :wish(name, wish) => "{name}:{wish}"
     :this_year(_) | :remember(_) => ""
   }
 }
@@ -78,10 +79,57 @@ test "whatever sign is in a name, its line is read to the end or refused" {
     "never:Ann->{name}",
     "2026:{name}->Ann",
     "2026:Ann->{name}",
+    "wish:{name}:a scarf",
   )
   parsed = parse(line) catch _ { return }
   entry = parsed else panic("the line isn't blank")
   expect line.replace(" ", "").ends_with(":{retyped(entry).replace(" ", "")}")
+}
+
+test "a wish is all the rest of its line" {
+  expect parse("wish: ann: Dune #2, in paperback") == :wish("ann", "Dune #2, in paperback")
+  expect parse("Wish:  ANN :  socks: wool, size 7/8  ") == :wish("ANN", "socks: wool, size 7/8")
+  expect parse("wish: O’Neil: #1 fan mug -> the blue one")
+    == :wish("O’Neil", "#1 fan mug -> the blue one")
+  expect parse(" WISH\t:Ann:\ttea  # green\u{a0}") == :wish("Ann", "tea  # green")
+  expect parse("wish: Ann: 👩\u{200d}🚀 <b>\\") == :wish("Ann", "👩\u{200d}🚀 <b>\\")
+  expect parse("# wish: Ann: a scarf") is none
+}
+
+test "a wish needs a name and some text" {
+  expect parse(
+    each("wish:", "wish: Ann a scarf", "wish: Ann:", "wish: Ann: \t\u{a0}", "wish::")
+  ) fails :bad_wish
+  expect parse("wish: : a scarf") fails :missing_name
+  expect parse(each("wish: Ann, Bob: a tent", "wish: A\u{1b}nn: a tent")) fails :bad_name
+  expect parse(each("wish", "wish Ann: a scarf", "wish # Ann: a scarf")) fails :unknown_line
+}
+
+test "a wish can't have a control character" {
+  for code in 0..=0x9f {
+    char = Char(u8(code))
+    if unicode.category(char) is not :control { continue }
+    expect parse("wish: Ann: a{char}scarf") fails :control_in_wish
+  }
+
+  expect parse(
+    "wish: Ann: {each("\u{1b}[2J", "a scarf\u{0}", "a \u{202e}scarf")}"
+  ) fails :control_in_wish
+}
+
+test "a wish can't swallow an exclusion that an editor shows on the next line" {
+  line_break = each("\r", "\u{b}", "\u{c}", "\u{85}", "\u{2028}", "\u{2029}")
+  start = each("wish:", "wish: Ann:", "wish: Ann: a scarf")
+  expect parse("{start}{line_break}never: Ann -> Bob") fails :control_in_wish
+}
+
+test "any wish that's safe to print is kept as it was typed" (text: Text) {
+  wish = "<{text}>"
+  if wish.chars.any(char => char.is_unsafe_to_print()) {
+    expect parse("wish: Ann: {wish} ") fails :control_in_wish
+  } else {
+    expect parse("wish: Ann: {wish} ") == :wish("Ann", wish)
+  }
 }
 
 test looks_like_several {

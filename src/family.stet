@@ -1,4 +1,4 @@
-// Turns the organizer's files into a family: its people, and the exclusions that apply this year.
+// Turns the organizer's files into a family: its people, their wishes and this year's exclusions.
 part meaning, old_draw, proofs/reading
 
 import ./entries { Entry, Memory, Year }
@@ -21,6 +21,8 @@ pub type Side = from | to
 pub data Family {
   year: Year,
   names: List<Text>,
+  // Each person's wishes, in the order given.
+  wishes: List<List<Text>>,
   exclusions: List<Exclusion>,
   // Where the exclusions come from. One that's given on several lines has an origin for each.
   origins: List<Origin>,
@@ -32,7 +34,7 @@ pub data Family {
   strangers: List<Text>,
   // The gifts that a remembered draw lacks, though it has that person on the other side.
   missing_gifts: List<Gift>,
-} where 2 <= names.size <= max_people
+} where 2 <= names.size <= max_people and wishes.size == names.size
 
 pub fn Family.size(self) -> Headcount { @names.size }
 
@@ -43,7 +45,7 @@ type Line { place: Text, entry: Entry }
 
 fn Line.problem(self, message: Str) -> Problem { Problem { message: "{@place}: {message}" } }
 
-// The files are read as if they were one, and only the order of the people matters.
+// The files are read as if they were one, and only the order of the people and wishes matters.
 pub fn parse(sources: [Source]) -> Family {
   claim if succeeds {
     parse_lines(sources) returns lines and is_described_by(result, lines)
@@ -69,9 +71,11 @@ pub fn parse(sources: [Source]) -> Family {
   origins = origins_in(lines, roster, remembered)
   strangers = strangers_in(lines, roster, remembered)
   missing_gifts = gifts_missing_from(lines, roster, remembered)
+  wishes = wishes_in(lines, roster)
   Family {
     year,
     names: roster.names,
+    wishes,
     exclusions: list,
     origins,
     remembered,
@@ -138,7 +142,7 @@ fn Line.exclusion(self, roster: Roster, remembered: [Year]) -> Exclusion? {
       if not remembered.has(earlier) { return none }
       :repeat(earlier, try roster.pairing(giver, recipient))
     }
-    :this_year(_) | :remember(_) | :people(_) => none
+    :this_year(_) | :remember(_) | :people(_) | :wish(_, _) => none
   }
 }
 
@@ -192,6 +196,16 @@ fn gifts_missing_from(lines: [Line], roster: Roster, remembered: [Year]) -> List
   }
 
   missing
+}
+
+fn wishes_in(lines: [Line], roster: Roster) -> List<List<Text>> {
+  var wishes = List.filled(roster.names.size, List<Text>())
+  for line in lines {
+    :wish(name, wish) = line.entry else continue
+    wishes[roster.member(name, line)].push(wish)
+  }
+
+  wishes
 }
 
 fn parse_lines(sources: [Source]) -> List<Line> {

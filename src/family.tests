@@ -139,6 +139,14 @@ test "the files are read as just the family that the organizer meant" (
   expect parse(typed.sources) == typed.meant
 }
 
+test "wishes keep their order across files, and may come before their person" {
+  family = parse([
+    Source { name: "a", text: "wish: cy: tea\r\nwish: O’Neil: a mug\r\nwish: CY: a book\r\n" },
+    Source { name: "b", text: "{three}people: O'Neil\nwish: Cy: tea" },
+  ])
+  expect family.wishes == [[], [], ["tea", "a book", "tea"], ["a mug"]]
+}
+
 test "a mistake is refused, with its line" {
   expect refusal("{three}\npeople: Dee,") == "f:4: a name is missing"
   expect refusal("{three}never: Ann -> Dee") == "f:3: Dee isn't on any household: or people: line"
@@ -232,6 +240,7 @@ test "an old draw has some gifts, all of this year, and no other kind of line" {
     "people: Cy",
     "household: Cy, Dee",
     "never: Ann -> Cy",
+    "wish: Ann: a scarf",
     "2026: Cy -> Dee\n2026: Dee -> Cy",
     "2028: Cy -> Dee\n2028: Dee -> Cy",
     "2027: ann -> bob",

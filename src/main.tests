@@ -759,3 +759,58 @@ test "nothing that the organizer sees of a redraw depends on who drew whom" (
     }
   })
 }
+
+test "check takes wishes from any file, and doesn't print them" with scenarios {
+  with_tool(() => {
+    write_file("family.txt", "year: 2027\nhousehold: Ann, O'Neil\npeople: Cy, Dee, Eve\n")
+    write_file(
+      "wishes.txt",
+      "# Sent in by the family.\nwish: ann: Dune #2, in paperback\nWish:  ANN :  socks: wool, size 7/8  \nwish: O’Neil: #1 fan mug -> the blue one\n",
+    )
+    expect run_command("check wishes.txt family.txt") == CommandResult {
+      stdout: """
+        5 people in 2027: Ann, O'Neil, Cy, Dee and Eve.
+        No draw from last year was given.
+        There are 24 legal draws.
+
+        """,
+      stderr: run_command("check family.txt").stderr,
+    }
+  })
+}
+
+const wishers: Str = "year: 2027\nhousehold: Ann, Bob\npeople: Dee, Eve, Gus\n"
+
+test "every command refuses a wrong wish, with its file and line" with scenarios {
+  incomplete = "expected a name and a wish, as in wish: Ann: a warm scarf"
+  control = "a wish can't have a control character, such as a tab or an unusual line break"
+  with_old_draw(wishers, with_gus, () => {
+    for (line, message) in [
+      ("wish: Hal: a radio", "Hal isn't on any household: or people: line"),
+      ("wish: Ann a scarf", incomplete),
+      ("wish: Ann:   ", incomplete),
+      ("wish: Ann: a \u{1b}[31mred scarf", control),
+    ] {
+      write_file("family.txt", "{wishers}{line}\n")
+      for command in [
+        "check family.txt",
+        "chances family.txt",
+        "draw family.txt --out new",
+        redraw,
+      ] {
+        expect run_command(command)
+          == CommandResult { exit_code: 2, stderr: "giftdraw: family.txt:4: {message}\n" }
+      }
+    }
+  })
+}
+
+test "a record that has a wish isn't a whole draw" with scenarios {
+  gifts = "2027: Ann -> Dee\n2027: Bob -> Eve\n2027: Dee -> Bob\n2027: Eve -> Ann\n"
+  with_old_draw(wishers, "{gifts}wish: Ann: a scarf\n", () => {
+    expect run_command(redraw) == CommandResult {
+      exit_code: 2,
+      stderr: "giftdraw: old/record.txt: expected a whole draw for 2027 and nothing else, in which each person gives once and receives once\n",
+    }
+  })
+}

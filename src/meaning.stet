@@ -127,7 +127,7 @@ spec fn is_in_force(entry: Entry, names: [Text], remembered: [Year]) -> Bool {
     :household(_) | :barred(_, _) => true
     :drew(year, giver, recipient) =>
       remembered.has(year) and is_in_family(names, giver) and is_in_family(names, recipient)
-    :this_year(_) | :remember(_) | :people(_) => false
+    :this_year(_) | :remember(_) | :people(_) | :wish(_, _) => false
   }
 }
 
@@ -174,7 +174,7 @@ spec fn rules_out(entry: Entry, group: Family, giver: Int, recipient: Int) -> Bo
     :barred(from, to) => is_named(names, giver, from) and is_named(names, recipient, to)
     :drew(year, from, to) =>
       year == group.year - 1 and is_named(names, giver, from) and is_named(names, recipient, to)
-    :this_year(_) | :remember(_) | :people(_) => false
+    :this_year(_) | :remember(_) | :people(_) | :wish(_, _) => false
   }
 }
 

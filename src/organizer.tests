@@ -20,6 +20,7 @@ type Fact =
   | people(List<Int>)
   | barred(Pairing)
   | drew(Year, Pairing)
+  | wish(Int, Text)
 
 // There are at most `max_pairings` lines that are a never: or from an earlier draw.
 pub fn make_up(seed: u32, size: FamilySize, max_pairings: Int) -> Typed {
@@ -38,6 +39,12 @@ pub fn make_up(seed: u32, size: FamilySize, max_pairings: Int) -> Typed {
         :drew(year - 1 - rng.below(memory + 1), any_pairing(edit rng, size + 1))
       }
     )
+  }
+
+  // Each wish has a number of its own, so that it's known wherever it turns up.
+  for number in 0..rng.below(2 * size) {
+    thing = one_of(edit rng, ["tea", "#1 mug # blue", "socks: wool, 7/8", "never: A -> B", "茶壶"])
+    others.push(:wish(rng.below(size), "{thing} ({number})"))
   }
 
   for fact in others { facts.insert(rng.below(facts.size + 1), fact) }
@@ -111,6 +118,7 @@ fn line_for(edit rng: Rng, fact: Fact, names: [Name], size: Int) -> Text {
     :people(_) => one_of(edit rng, ["people", "People"])
     :barred(_) => one_of(edit rng, ["never", "NEVER"])
     :drew(year, _) => "{year}"
+    :wish(_, _) => one_of(edit rng, ["wish", "Wish"])
   }
 
   value = match fact {
@@ -126,10 +134,13 @@ fn line_for(edit rng: Rng, fact: Fact, names: [Name], size: Int) -> Text {
         }
       })
       .join("{gap}->{gap}")
+    :wish(person, wish) =>
+      "{one_of(edit rng, [names[person].listed, names[person].variant])}{gap}:{gap}{wish}"
   }
 
   decoy = "# never: {names[0].listed} -> {names[1].listed}"
-  ending = one_of(edit rng, ["\n", "\r\n", "\n\n", "{decoy}\n", "\n{decoy}\r\n"])
+  comment = if fact is :wish(_, _) { "" } else { decoy }
+  ending = one_of(edit rng, ["\n", "\r\n", "\n\n", "{comment}\n", "\n{decoy}\r\n"])
   "{gap}{label}{gap}:{gap}{value}{gap}{ending}"
 }
 
@@ -157,7 +168,7 @@ fn meaning(
           origins.push(Origin { exclusion: :repeat(earlier, pairing), place })
         }
       }
-      :year(_) | :remember(_) | :people(_) => {}
+      :year(_) | :remember(_) | :people(_) | :wish(_, _) => {}
     }
   }
 
@@ -167,6 +178,9 @@ fn meaning(
   Family {
     year,
     names: names[..size].map(name => name.listed),
+    wishes: List.filled_by(size, person => facts.filter_map(fact => {
+      if fact is :wish(wisher, wish) and wisher == person { wish } else { none }
+    })),
     exclusions: list,
     origins,
     remembered: remembered.sorted(),
