@@ -410,6 +410,20 @@ fn open_slips(folder: Str, names: [Text]) -> List<Int> {
   })
 }
 
+// Each slip has its recipient's wishes directly below its gift, and no other wish anywhere.
+fn expect_wishes(folder: Str, group: Family, draw: [Int]) {
+  for giver, recipient in draw {
+    slip = read_file("{folder}/slips/{group.names[giver]}.txt") else panic("there's no slip")
+    lines = group.wishes[recipient].map(wish => "{group.names[recipient]} would like: {wish}")
+    expect slip.split_text("\n\n").list()[1].lines()[1..].join("\n") == lines.join("\n")
+    for person, wishes in group.wishes {
+      for wish in wishes {
+        expect slip.count(wish) == if person == recipient { 1 } else { 0 }
+      }
+    }
+  }
+}
+
 fn expected_warnings(names: [Text], all: [List<Int>]) -> List<Text> {
   var warnings = List<Text>()
   for giver, recipient in all[0] {
@@ -453,6 +467,7 @@ test "any family's slips and record are of one legal draw, and the output doesn'
 
     draw = open_slips("random", names)
     expect all.has(draw)
+    expect_wishes("random", typed.meant, draw)
     record = read_file("random/record.txt") else panic("there's no record")
     expect record.lines()[2..].join("\n")
       == List
@@ -499,10 +514,10 @@ fn with_old_draw(people: Str, record: Str, scene: fn()) {
   scenarios.run(main, autostart: false, files: files, scene)
 }
 
-// Returns the lines of a slip that come after its gift.
+// Returns the lines of a slip that come after its gift and wishes, without the padding at its end.
 fn end_of_slip(giver: Str) -> Text {
   slip = read_file("new/slips/{giver}.txt") else panic("{giver} has no slip")
-  slip.lines()[4..].join("\n")
+  slip.split_text("\n\n").list()[2..].join("\n\n").trim_suffix("\n").trim_end()
 }
 
 const same_ending: Str = "This is the same as on your last slip.\nKeep it a secret!"
@@ -726,6 +741,7 @@ test "any family's redraw is one of the model's, and its slips and its number ar
     expect outcome.stderr == "{checked.stderr}{redraw_warning}"
 
     draw = open_slips("new", names)
+    expect_wishes("new", typed.meant, draw)
     expect model.keeping_most(all, names.map(name => names.find(try before.get(name)))).has(draw)
     for giver, name in names {
       expect end_of_slip(name) == match before.get(name) {
@@ -812,5 +828,48 @@ test "a record that has a wish isn't a whole draw" with scenarios {
       exit_code: 2,
       stderr: "giftdraw: old/record.txt: expected a whole draw for 2027 and nothing else, in which each person gives once and receives once\n",
     }
+  })
+}
+
+const their_wishes: Str =
+  "wish: Ann: a scarf\nwish: Bob: a novel\nwish: Dee: a plant\nwish: Eve: a kayak\n"
+
+test "a draw and its redraw pass on the wishes, and print none" with scenarios {
+  with_tool(() => {
+    write_file("family.txt", "{wishers}{their_wishes}wish: Gus: a watch\n")
+    write_file("later.txt", "{wishers.replace("Gus", "Hal")}{their_wishes}wish: Hal: a radio\n")
+    counted = "No draw from last year was given.\nThere are 24 legal draws."
+    expect run_command("draw family.txt --out old --number 1") == CommandResult {
+      stdout: """
+        5 people in 2027: Ann, Bob, Dee, Eve and Gus.
+        {counted}
+
+        Wrote 5 slips in old/slips. Pass each one on unread.
+        Keep old/record.txt unread too, and add it to the files next year.
+
+        """,
+    }
+
+    expect run_command("redraw later.txt --from old/record.txt --out new") == CommandResult {
+      stdout: "5 people in 2027: Ann, Bob, Dee, Eve and Hal.\n{counted}\nLeft: Gus.\nJoined: Hal.\n{redraw_handout}",
+      stderr: redraw_warning,
+    }
+
+    gift = "Gift exchange 2027\n\nAnn, you are giving a present to Dee."
+    expect read_file("old/slips/Ann.txt")
+      == "{gift}\nDee would like: a plant\n\nKeep it a secret!\n"
+    expect read_file("new/slips/Ann.txt")
+      == "{gift}         \nDee would like: a plant\n\n{same_ending}\n"
+  })
+}
+
+test "a slip whose wishes are new is still the same if its recipient is" with scenarios {
+  with_tool(() => {
+    write_file("family.txt", "{wishers}{their_wishes}")
+    expect run_command("draw family.txt --out old --number 1").exit_code == 0
+    write_file("family.txt", "{wishers}wish: Dee: a bicycle\n")
+    expect run_command(redraw).exit_code == 0
+    for giver in ["Ann", "Bob", "Dee", "Eve", "Gus"] { expect end_of_slip(giver) == same_ending }
+    expect (read_file("new/slips/Ann.txt") else "").contains("\nDee would like: a bicycle\n\n")
   })
 }

@@ -48,6 +48,19 @@ spec fn gift_lines(group: Family, draw: [Int], givers: Int) -> [u8] {
 const unchanged: Str = "This is the same as on your last slip.\n"
 const changed: Str = "This has changed, so throw your last slip away.\n"
 
+fn wish_lines(group: Family, person: Int) -> Text {
+  var text = ""
+  for wish in group.wishes[person] { text.add("{group.names[person]} would like: {wish}\n") }
+  text
+}
+
+// The most bytes that any one person's wishes take on a slip.
+fn room_for_wishes(group: Family) -> Int {
+  var room = 0
+  for person in 0..group.size() { room = max(room, wish_lines(group, person).size) }
+  room
+}
+
 // In a fresh draw, everyone is a newcomer.
 pub fn slip(group: Family, giver: Int, recipient: Int, old_gift: OldGift = :newcomer) -> Paper {
   claim is_slip(
@@ -67,14 +80,18 @@ pub fn slip(group: Family, giver: Int, recipient: Int, old_gift: OldGift = :newc
   name = group.names[recipient]
   longest = group.names.map(each => each.size).max() else never
   padding = " ".repeat(longest - name.size + shortfall)
+
+  // These spaces can be many, so they go last, where they can't push anything out of sight.
+  wishes = wish_lines(group, recipient)
+  wish_padding = " ".repeat(room_for_wishes(group) - wishes.size)
   Paper {
     path: "slips/{group.names[giver]}.txt",
     text: """
       Gift exchange {group.year}
 
       {group.names[giver]}, you are giving a present to {name}.{padding}
-
-      {news}Keep it a secret!
+      {wishes}
+      {news}Keep it a secret!{wish_padding}
 
       """,
   }

@@ -20,6 +20,18 @@ test "a slip names its giver, its recipient and nobody else" {
   }
 }
 
+test "a slip has its recipient's wishes directly below their name, and nobody else's" {
+  group = family_of(
+    "year: 2027\npeople: Ann, Bob, Zoë\nwish: ANN: a warm scarf\nwish: Bob: tea\nwish: ann: Dune #2, in paperback"
+  )
+  gift = "Gift exchange 2027\n\nBob, you are giving a present to"
+  wishes = "Ann would like: a warm scarf\nAnn would like: Dune #2, in paperback\n"
+  expect slip(group, 1, 0).text == "{gift} Ann. \n{wishes}\nKeep it a secret!\n"
+  expect slip(group, 1, 0, :to_leaver).text
+    == "{gift} Ann. \n{wishes}\nThis has changed, so throw your last slip away.\nKeep it a secret!\n"
+  expect slip(group, 1, 2).text == "{gift} Zoë.\n\nKeep it a secret!{" ".repeat(wishes.size)}\n"
+}
+
 test "the files' names and sizes are the same for every draw" {
   expect papers_of(each(2..=44)).map(paper => (paper.path, paper.text.size))
     == papers_of(1).map(paper => (paper.path, paper.text.size))
