@@ -873,3 +873,39 @@ test "a slip whose wishes are new is still the same if its recipient is" with sc
     expect (read_file("new/slips/Ann.txt") else "").contains("\nDee would like: a bicycle\n\n")
   })
 }
+
+// Blanks each line that has a wish, so that the others keep their numbers.
+fn without_wishes(source: Source) -> Source {
+  lines =
+    source.text.lines().map(line => if line.lower_ascii().contains("wish") { "" } else { line })
+  Source { ..source, text: lines.join("\n") }
+}
+
+// Runs every command, and returns all that they print and the record of a numbered draw.
+fn all_but_the_slips(typed: Typed, number: Int, out: Str) -> (List<CommandResult>, Text?) {
+  files = write_files(typed)
+  commands: List<Text> = ["check", "chances", "draw --out {out} --number {number}"]
+  outcomes = commands.map(command => run_command("{command} {files}"))
+  (redrawn, _) = redraw_from(typed, old_givers(typed.meant.names, 1, 1), 0, "{out}-again")
+  (
+    (outcomes + [redrawn]).map(outcome => {
+      CommandResult { ..outcome, stdout: outcome.stdout.replace(out, "FOLDER") }
+    }),
+    read_file("{out}/record.txt"),
+  )
+}
+
+test "any family's wishes change nothing that's printed, and nothing in the record" (
+  seed: u32,
+  size: SampleSize,
+  choice: u16,
+) with scenarios {
+  typed = organizer.make_up(seed, size, max_pairings: size)
+  plain = Typed { ..typed, sources: typed.sources.map(source => without_wishes(source)) }
+  expect family.parse(plain.sources).wishes.all(wishes => wishes.is_empty())
+
+  number = Int(choice) % max(model.all_draws(size, typed.meant.exclusions).size, 1) + 1
+  with_tool(() => {
+    expect all_but_the_slips(typed, number, "wished") == all_but_the_slips(plain, number, "plain")
+  })
+}

@@ -122,3 +122,19 @@ for try in $(seq 100); do
   expect_exit 0 "$PROGRAM" redraw four --from try1/record.txt --out "retry$try"
 done
 [ "$(cat retry*/record.txt | grep 'Draw number' | sort -u | wc -l)" -eq 3 ]
+
+# However long one person's list of wishes is, it's passed on whole, and no size shows who has it.
+seq 100000 | sed 's/^/wish: P1: gift #/' > wishes
+echo 'wish: P2: 茶壶' >> wishes
+seq 100000 | sed 's/^/P1 would like: gift #/' > wanted
+expect_exit 0 "$PROGRAM" draw largest wishes --out wished
+expect_exit 0 "$PROGRAM" redraw replaced wishes --from wished/record.txt --out rewished
+for folder in wished rewished; do
+  giver=$(sed -n 's/^2027: \(.*\) -> P1$/\1/p' "$folder/record.txt")
+  grep 'would like' "$folder/slips/$giver.txt" | cmp - wanted
+  [ "$(grep -l 'would like' "$folder"/slips/* | wc -l)" -eq 2 ]
+
+  # The slips differ in size only by their givers' names, and by the news that P21 doesn't get.
+  for n in $(seq 19); do echo $(($(wc -c < "$folder/slips/P$n.txt") - ${#n})); done > sizes
+  [ "$(sort -u sizes | wc -l)" -eq 1 ]
+done
