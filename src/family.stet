@@ -199,8 +199,12 @@ fn gifts_missing_from(lines: [Line], roster: Roster, remembered: [Year]) -> List
 }
 
 fn wishes_in(lines: [Line], roster: Roster) -> List<List<Text>> {
+  claim if succeeds { are_the_wishes(result, lines, roster.names) }
+
   var wishes = List.filled(roster.names.size, List<Text>())
-  for line in lines {
+  for at, line in lines {
+    invariant are_the_wishes(wishes, lines[..at], roster.names)
+
     :wish(name, wish) = line.entry else continue
     wishes[roster.member(name, line)].push(wish)
   }

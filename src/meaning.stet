@@ -5,6 +5,7 @@ spec fn is_described_by(group: Family, lines: [Line]) -> Bool {
   (any line in lines { line.entry == :this_year(group.year) })
     and group.names == lines.flat_map(line => listed_in(line.entry))
     and are_all_different(group.names)
+    and are_the_wishes(group.wishes, lines, group.names)
     and are_the_recent_years(group.remembered, lines, group.year)
     and loses_nothing(group.exclusions, lines, group.names, group.remembered)
     and invents_nothing(group.exclusions, lines, group.names, group.remembered)
@@ -89,6 +90,23 @@ spec fn are_the_missing_gifts(
   every gift: Gift {
     missing.has(gift) == (remembered.has(gift.year) and lacks_gift(lines, names, gift))
   }
+}
+
+spec fn wish_on(line: Line, names: [Text], person: Int) -> Text? {
+  if line.entry is :wish(name, wish) and is_named(names, person, name) { wish } else { none }
+}
+
+// Every wish is a family member's, and each member has just their own, in the order of the lines.
+spec fn are_the_wishes(wishes: [List<Text>], lines: [Line], names: [Text]) -> Bool {
+  opaque
+
+  wishes.size == names.size
+    and (every line in lines {
+      if line.entry is :wish(name, _) { is_in_family(names, name) }
+    })
+    and every person in 0..names.size {
+      wishes[person] == lines.filter_map(line => wish_on(line, names, person))
+    }
 }
 
 // The people that a line brings into the family.

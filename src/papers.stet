@@ -6,12 +6,22 @@ import ./keeping { OldGift }
 
 pub data Paper { path: Text, text: Text }
 
-// The paper is filed under the giver's name, and names the recipient and nobody else.
-spec fn is_slip(paper: Paper, year: Int, giver: Text, recipient: Text, news: [u8]) -> Bool {
-  opening = "Gift exchange {year}\n\n{giver}, you are giving a present to {recipient}.".bytes
-  closing = "\n\n".bytes + news + "Keep it a secret!\n".bytes
-  padding = repeated_byte(' ', paper.text.size - opening.size - closing.size)
-  paper.path == "slips/{giver}.txt" and paper.text.bytes == opening + padding + closing
+// The paper is filed under the giver's name. It has the recipient's name and wishes, and nobody
+// else's. Spaces pad the end of the gift's line and of the last one.
+spec fn is_slip(paper: Paper, group: Family, giver: Int, recipient: Int, news: [u8]) -> Bool {
+  (from, to) = (group.names[giver], group.names[recipient])
+  opening = "Gift exchange {group.year}\n\n{from}, you are giving a present to {to}.".bytes
+  wishes = would_like(to, group.wishes[recipient])
+  closing = "\n".bytes + wishes + "\n".bytes + news + "Keep it a secret!".bytes
+  spaces = paper.text.size - opening.size - closing.size - 1
+  paper.path == "slips/{from}.txt" and any gap in 0..=spaces {
+    paper.text.bytes
+      == opening + repeated_byte(' ', gap) + closing + repeated_byte(' ', spaces - gap) + "\n".bytes
+  }
+}
+
+spec fn would_like(name: Text, wishes: [Text]) -> [u8] {
+  wishes.flat_map(wish => "{name} would like: {wish}\n".bytes)
 }
 
 // What a slip has to say about the giver's last one.
@@ -49,6 +59,8 @@ const unchanged: Str = "This is the same as on your last slip.\n"
 const changed: Str = "This has changed, so throw your last slip away.\n"
 
 fn wish_lines(group: Family, person: Int) -> Text {
+  claim result.bytes == would_like(group.names[person], group.wishes[person])
+
   var text = ""
   for wish in group.wishes[person] { text.add("{group.names[person]} would like: {wish}\n") }
   text
@@ -56,6 +68,10 @@ fn wish_lines(group: Family, person: Int) -> Text {
 
 // The most bytes that any one person's wishes take on a slip.
 fn room_for_wishes(group: Family) -> Int {
+  claim every person in 0..group.size() {
+    would_like(group.names[person], group.wishes[person]).size <= result
+  }
+
   var room = 0
   for person in 0..group.size() { room = max(room, wish_lines(group, person).size) }
   room
@@ -63,13 +79,7 @@ fn room_for_wishes(group: Family) -> Int {
 
 // In a fresh draw, everyone is a newcomer.
 pub fn slip(group: Family, giver: Int, recipient: Int, old_gift: OldGift = :newcomer) -> Paper {
-  claim is_slip(
-    result,
-    group.year,
-    group.names[giver],
-    group.names[recipient],
-    true_news(old_gift, recipient),
-  )
+  claim is_slip(result, group, giver, recipient, true_news(old_gift, recipient))
 
   (news, shortfall) = match old_gift {
     :newcomer => ("", 0)
@@ -84,7 +94,7 @@ pub fn slip(group: Family, giver: Int, recipient: Int, old_gift: OldGift = :newc
   // These spaces can be many, so they go last, where they can't push anything out of sight.
   wishes = wish_lines(group, recipient)
   wish_padding = " ".repeat(room_for_wishes(group) - wishes.size)
-  Paper {
+  paper = Paper {
     path: "slips/{group.names[giver]}.txt",
     text: """
       Gift exchange {group.year}
@@ -95,6 +105,21 @@ pub fn slip(group: Family, giver: Int, recipient: Int, old_gift: OldGift = :newc
 
       """,
   }
+
+  spec opening =
+    "Gift exchange {group.year}\n\n{group.names[giver]}, you are giving a present to {name}.".bytes
+  spec closing = "\n".bytes
+    + would_like(name, group.wishes[recipient])
+    + "\n".bytes
+    + true_news(old_gift, recipient)
+    + "Keep it a secret!".bytes
+  prove paper.text.bytes
+    == opening
+      + repeated_byte(' ', padding.size)
+      + closing
+      + repeated_byte(' ', wish_padding.size)
+      + "\n".bytes
+  paper
 }
 
 // Someone who lists the folder learns nothing from a slip's name or size, except who has joined.
@@ -146,9 +171,7 @@ pub fn for_draw(group: Family, draw: [Int], number: Int, count: Int) -> List<Pap
   // Each giver gets the slip for their own recipient. The one other paper is the record.
   claim result.size == draw.size + 1
   claim every giver, recipient in draw { result[giver] == slip(group, giver, recipient) }
-  claim every giver, recipient in draw {
-    is_slip(result[giver], group.year, group.names[giver], group.names[recipient], [])
-  }
+  claim every giver, recipient in draw { is_slip(result[giver], group, giver, recipient, []) }
 
   claim is_record(result[draw.size], group, draw, number, count)
 
