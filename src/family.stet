@@ -224,9 +224,18 @@ fn parse_lines(sources: [Source]) -> List<Line> {
     every line in result { is_written_in(sources, line.entry) }
   }
 
+  // They keep their order, and none is repeated.
+  claim if succeeds { result.map(line => line.entry) == entries_in(sources) }
+
   var lines = List<Line>()
-  for source in sources {
+  for at, source in sources {
+    invariant lines.map(line => line.entry) == entries_in(sources[..at])
+
     for index, text in source.text.lines() {
+      invariant lines.map(line => line.entry)
+        == entries_in(sources[..at])
+          + source.text.lines()[..index].filter_map(each => entry_on(each))
+
       place = "{source.name}:{index + 1}"
       parsed = entries.parse(text) catch mistake {
         fail Problem { message: "{place}: {mistake.message}" }

@@ -177,6 +177,14 @@ spec fn is_read_into(lines: [Line], text: Str) -> Bool {
     }
 }
 
+spec fn entry_on(text: Str) -> Entry? {
+  if entries.parse(text) returns parsed { parsed } else { none }
+}
+
+spec fn entries_in(sources: [Source]) -> [Entry] {
+  sources.flat_map(source => source.text.lines().filter_map(text => entry_on(text)))
+}
+
 spec fn is_written_in(sources: [Source], entry: Entry) -> Bool {
   any source in sources {
     any text in source.text.lines() { entries.parse(text) returns parsed and parsed == entry }
