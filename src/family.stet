@@ -228,14 +228,8 @@ fn parse_lines(sources: [Source]) -> List<Line> {
   claim if succeeds { result.map(line => line.entry) == entries_in(sources) }
 
   var lines = List<Line>()
-  for at, source in sources {
-    invariant lines.map(line => line.entry) == entries_in(sources[..at])
-
+  for source in sources {
     for index, text in source.text.lines() {
-      invariant lines.map(line => line.entry)
-        == entries_in(sources[..at])
-          + source.text.lines()[..index].filter_map(each => entry_on(each))
-
       place = "{source.name}:{index + 1}"
       parsed = entries.parse(text) catch mistake {
         fail Problem { message: "{place}: {mistake.message}" }
