@@ -675,6 +675,13 @@ test "a redraw is one choice among all the draws that keep the most" {
   expect Random.below.calls.map(call => call.args.n) == [3, 3, 3]
 }
 
+test "two who join draw each other, if nothing else changes" {
+  Random.below.answer_next(0)
+  old_gifts: List<OldGift> = [:to_member(1), :to_member(2), :to_member(0), :newcomer, :newcomer]
+  expect choose_redraw(Rules.of(5, []), old_gifts) == [1, 2, 0, 4, 3]
+  expect Random.below.calls.map(call => call.args.n) == [1]
+}
+
 test "a redraw never writes over the folder that it starts from" with scenarios {
   with_old_draw(without_gus, with_gus, () => {
     outcome = run_command("redraw family.txt --from old/record.txt --out old")
