@@ -1,10 +1,10 @@
 # giftdraw
 
 Draws names for a family's gift exchange, for 2 to 20 people. It counts every legal draw, picks one
-evenly, and writes a private slip for each giver. It warns when the exclusions force a pairing, or
-could let a giver work out another's gift from their own slip. It says which exclusion to relax if
-there's no draw at all. If someone drops out or joins later, it mends the draw and changes as few
-gifts as it can.
+evenly, and writes a private slip for each giver, with their recipient's wishes. It warns when the
+exclusions force a pairing, or could let a giver work out another's gift from their own slip. It says
+which exclusion to relax if there's no draw at all. If someone drops out or joins later, it mends the
+draw and changes as few gifts as it can.
 
 ## Running it
 
@@ -31,6 +31,27 @@ The exit code is 0 for success, even with warnings, 1 if there's no legal draw, 
 3 if something couldn't be written. Warnings go to standard error, and if they can't, nothing is drawn.
 A closed pipe, as with `| head`, ends the command with 141. If `draw` or `redraw` loses only its last
 lines of output, the draw has been saved, so look for the folder before you draw again.
+
+## Wishes
+
+Put each gift idea on a line of its own, in any of the family's files:
+
+    wish: Ann: a warm scarf
+    wish: Ann: Dune #2, in paperback
+
+In a draw or a redraw, whoever draws Ann gets her wishes in that order:
+
+    Bob, you are giving a present to Ann.
+    Ann would like: a warm scarf
+    Ann would like: Dune #2, in paperback
+
+The name ends at the second colon, and the wish is all the rest of the line, which has no comment. A
+wish is refused if it's empty, has a control character or is for someone who isn't in the family. So
+when someone drops out, remove their wishes too.
+
+Wishes aren't printed, aren't in the record, and have no effect on the draw. Slips are padded with
+spaces to fit the longest list, so their sizes don't show who has it. A redraw's "same" or "changed"
+goes by the recipient alone, even if the wishes are new.
 
 ## When someone drops out or joins
 
@@ -71,11 +92,13 @@ most gifts.
 | `never: Gus -> Ann` | Gus may not draw Ann, though she may draw him. |
 | `2026: Ann -> Cy` | Ann gave to Cy in 2026. |
 | `remember: 2` | No pairing from the last 2 years may repeat. The default is 1. |
+| `wish: Ann: a warm scarf` | Whoever draws Ann is told that she'd like a warm scarf. |
 
-The file is UTF-8, and `#` starts a comment. After other text it needs a space next, so that a name
-such as `Kid #1` is refused and not cut short. Names match whatever their case, except that Turkish
-İ and ı don't match i and I. Invisible characters and extra spaces don't make a different name, and
-the apostrophes ' and ’ match. A line with the same person on both sides of its `->` is refused.
+The file is UTF-8, and `#` starts a comment, except on a `wish:` line. After other text it needs a
+space next, so that a name such as `Kid #1` is refused and not cut short. Names match whatever their
+case, except that Turkish İ and ı don't match i and I. Invisible characters and extra spaces don't make
+a different name, and the apostrophes ' and ’ match. A pairing with the same person on both sides of
+its `->` is refused.
 
 Some slips of the hand get a note on standard error, and the command goes on:
 
@@ -106,6 +129,9 @@ stops.
   else does. The years that count are last year and those that `remember:` reaches. No name can mean
   two people. Splitting one line into its keyword and names is only tested, as are which spellings
   match and that correct files are accepted.
+- **The wishes.** Every wish belongs to a family member, who has just those that name them, in the
+  order of the files and their lines. A wish adds no person and no exclusion. Splitting its line into
+  the name and the wish is only tested.
 - **The draw.** Slips are made only from a draw in which everyone gives once and receives once,
   nobody has themselves, and no exclusion is broken.
 - **The numbers.** Each legal draw has exactly one number, and each number has a legal draw. A random
@@ -127,10 +153,12 @@ stops.
   that couldn't be secret are exact. Options are in order of those gifts, and then of the most
   important exclusion that they drop. Putting them into words, as edits to the files, is only tested,
   and so are their line numbers.
-- **The slips and the record.** Each slip is filed under its giver's name, and names their recipient
-  and no third person. Its file's name fits in 255 bytes, and neither that name nor its size depends
-  on the recipient. The record has the draw's number and a line for each gift, under this year. That
-  those lines read back as next year's exclusions is only tested.
+- **The slips and the record.** Each slip is filed under its giver's name, and names their recipient.
+  Directly below, it has all of that person's wishes in order, and nobody else's. It names no third
+  person, unless a wish does. Its file's name fits in 255 bytes, and neither that name nor its size
+  depends on the recipient, whatever their wishes. The record has the draw's number and a line for each
+  gift, under this year, and no wish. That those lines read back as next year's exclusions is only
+  tested.
 - **The old record.** If its lines are understood, it's accepted exactly when it's a whole draw for
   this year. Each family member's old gift is the one on their line. Who left and who joined go by its
   givers alone. Splitting a line and matching spellings are only tested, as above.
@@ -139,8 +167,9 @@ stops.
   to the system's random source. The redraw's own warning is the last before that choice, and the new
   record has the draw's ordinary number.
 - **A redraw's slips.** Each says truly whether its giver's recipient has changed, and a newcomer's
-  says neither. It names nobody but the giver and the new recipient. Neither its file's name nor its
-  size depends on the old recipient, the new one, or whether they differ.
+  says neither. It has just the new recipient's wishes, and outside them it names only the giver and
+  that recipient. Neither its file's name nor its size depends on the old recipient, the new one, or
+  whether they differ.
 - **The save.** A `draw` or `redraw` that exits with 0 has saved one folder, at `--out`, with a file
   for each slip and for the record. It doesn't say so any sooner, and no other command writes a file.
   The proof stops at the library's report of success. What the files on the disk hold is only tested.
@@ -153,6 +182,8 @@ every order, for up to 6. Fixed cases go up to 20. These are only tested too:
 
 - That wrong files are refused, and the wording of the summary, the notes and the errors.
 - That control characters in a file's or a folder's name are escaped.
+- That wishes aren't printed, and that taking them out of the files changes nothing that's printed,
+  and nothing in the record of a numbered draw.
 - That advice offers whole years, and that exclusions which are dropped together as a last resort are
   all needed. A smaller set may exist.
 - That neither what `draw` prints nor the record's size depends on which draw was picked.

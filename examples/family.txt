@@ -6,6 +6,10 @@ people: Gus, Hal
 
 never: Gus -> Ann  # He's doing her birthday present.
 
+wish: Ann: a warm scarf
+wish: Ann: Dune #2, in paperback
+wish: Gus: socks: wool, size 7/8
+
 2026: Ann -> Dee
 2026: Bob -> Gus
 2026: Cy -> Eve
