@@ -60,7 +60,8 @@
 - A wish's control characters are the same as a name's, so they include a tab and the marks that change
   the direction of text. An unusual line break in the middle of a `wish:` line gets that error too.
   Tabs around a wish count as spaces.
-- A wish with no name, or with one that nobody could have, gets the same error as a `never:` line.
+- A wish whose name is missing or has a forbidden sign gets the same error as a `never:` line. A `#` in
+  that name starts no comment, so the error is that the name isn't in the family.
 - A wish that's given twice is on the slip twice.
 - The spaces that hide the length of the wishes go at the end of a slip's last line, where they can't
   push anything out of sight.
