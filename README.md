@@ -121,38 +121,45 @@ redraw, and about half a minute for such advice.
 
 ## What's proved
 
-These hold for any files that are accepted, in a run that doesn't crash. Each says where its proof
-stops.
+These hold for any files that are accepted, in a run that doesn't crash. The proofs share four gaps:
+
+- Splitting one line into its keyword, names or wish is only tested. So are which spellings match, and
+  that correct files are accepted.
+- The words of the summary, warnings, notes and advice are only tested, including the names and numbers
+  in them.
+- The text of the slips and the record is proved. That the saved files hold that text is only tested.
+- That a random choice is even is up to the system's random source.
+
+Within those limits:
 
 - **The files.** Every line of every file is read. Each household, `never:` line and remembered
   pairing of two family members becomes an exclusion for just the people that it names, and nothing
   else does. The years that count are last year and those that `remember:` reaches. No name can mean
-  two people. Splitting one line into its keyword and names is only tested, as are which spellings
-  match and that correct files are accepted.
+  two people.
 - **The wishes.** Every wish belongs to a family member, who has just those that name them, in the
-  order of the files and their lines. A wish adds no person and no exclusion. Splitting its line into
-  the name and the wish is only tested.
+  order of the files and their lines. A wish adds no person and no exclusion.
 - **The draw.** Slips are made only from a draw in which everyone gives once and receives once,
   nobody has themselves, and no exclusion is broken.
 - **The numbers.** Each legal draw has exactly one number, and each number has a legal draw. A random
-  draw makes one choice among all those numbers. That the choice is even is up to the system's random
-  source.
+  draw makes one choice among all those numbers.
 - **The chances.** The count of legal draws is exact. The table has a row for each pairing, with its
   two names, its exact chance in lowest terms, and that as a percentage to the nearest tenth, or
   `<0.1%` or `>99.9%`. The layout and the marks "excluded" and "forced" are only tested.
-- **The warnings.** Before any slip is saved or any command succeeds, standard error has had a warning
-  for each forced pairing and no other. After those, it has had a warning of every gift that another
-  giver could work out from their own slip in a fresh draw, and of no other. Their words, including
-  the names, are only tested, and so is that each such giver gets one line, in order.
-- **The notes.** By then it has also had a note for each unknown name in a remembered draw, for each
-  gift that such a draw lacks and no other, and for each name that was found to look like several.
-  Finding those last is only tested, as are the words. Every warning and note is written before a
-  draw is picked. If one can't be, the run fails and saves nothing.
+- **The warnings.** You're warned of just the pairings that the exclusions force, and then of just the
+  gifts that another giver could work out from their own slip in a fresh draw. Neither covers what a
+  redraw gives away by keeping the old gifts. That each such giver gets one line, in order, is only
+  tested.
+- **The notes.** Each unknown name in a remembered draw gets a note. A missing gift gets one exactly
+  when a family member only gives or only receives in a remembered year, so a whole circle of gifts
+  can be missing without one. Each name that was found to look like several gets a note. Finding those
+  is only tested.
+- **No warning is lost.** Every warning and note goes to standard error before a draw is picked or a
+  command succeeds. If one can't be written, the run fails and saves nothing.
 - **The advice.** A family with no draw always gets at least one option, including every exclusion
-  that would be enough to drop alone. Each option leaves a draw, and its counts of draws and of gifts
-  that couldn't be secret are exact. Options are in order of those gifts, and then of the most
-  important exclusion that they drop. Putting them into words, as edits to the files, is only tested,
-  and so are their line numbers.
+  that would be enough to drop alone. Each option leaves a draw, and its counts of draws and of forced
+  pairings are exact. Gifts that a slip would give away aren't counted. Options that force the fewest
+  pairings come first, and then those that give up the least important exclusions. Turning an option
+  into edits, with their line numbers, is only tested.
 - **The slips and the record.** Each slip is filed under its giver's name, and names their recipient.
   Directly below, it has all of that person's wishes in order, and nobody else's. It names no third
   person, unless a wish does. Its file's name fits in 255 bytes, and neither that name nor its size
@@ -161,18 +168,18 @@ stops.
   tested.
 - **The old record.** If its lines are understood, it's accepted exactly when it's a whole draw for
   this year. Each family member's old gift is the one on their line. Who left and who joined go by its
-  givers alone. Splitting a line and matching spellings are only tested, as above.
-- **The redraw.** It's legal, and no legal draw keeps more of the old gifts. It's one choice from a
-  list that has each such draw once, and the search for that list ends. That the choice is even is up
-  to the system's random source. The redraw's own warning is the last before that choice, and the new
-  record has the draw's ordinary number.
-- **A redraw's slips.** Each says truly whether its giver's recipient has changed, and a newcomer's
-  says neither. It has just the new recipient's wishes, and outside them it names only the giver and
-  that recipient. Neither its file's name nor its size depends on the old recipient, the new one, or
-  whether they differ.
+  givers alone.
+- **The redraw.** It's legal, and no legal draw keeps more of the old gifts. It's one choice among all
+  the draws that keep as many, each counted once, and the search for those always ends. The warning
+  that a redraw is less secret comes before that choice. The new record has the draw's ordinary number.
+- **A redraw's slips.** Each says truly whether its giver's recipient differs from the one in the
+  record given to `--from`, and a newcomer's doesn't say. That record has to be the latest, and nothing
+  checks that it is. A slip has just the new recipient's wishes, and outside them it names only the
+  giver and that recipient. Neither its file's name nor its size depends on the old recipient, the new
+  one, or whether they differ.
 - **The save.** A `draw` or `redraw` that exits with 0 has saved one folder, at `--out`, with a file
   for each slip and for the record. It doesn't say so any sooner, and no other command writes a file.
-  The proof stops at the library's report of success. What the files on the disk hold is only tested.
+  The proof trusts the file library's report that the save worked.
 
 ## What's only tested
 
@@ -180,7 +187,7 @@ Generated families cover the parts named above. Files and records are read for u
 draws, redraws, warnings, printed chances and followed advice are compared with a model that tries
 every order, for up to 6. Fixed cases go up to 20. These are only tested too:
 
-- That wrong files are refused, and the wording of the summary, the notes and the errors.
+- That wrong files are refused, the wording of the errors, and which exit code each failure gets.
 - That control characters in a file's or a folder's name are escaped.
 - That wishes aren't printed, and that taking them out of the files changes nothing that's printed,
   and nothing in the record of a numbered draw.
