@@ -40,3 +40,46 @@ These are within the rules as they're written, but could hurt someone. The worst
 6. **Should ‘ match an apostrophe?** `2026: O‘Neil -> Ann` gets a note, but O'Neil may draw Ann again.
 7. **Should a redraw's slip point out new wishes?** It says "This is the same as on your last slip"
    below them, so a giver who looks only for that line would miss them.
+
+## 2027-01-07, a second look
+
+**No bug was found.** This one tried what the review above didn't, again on the built program.
+
+- 200 families of 8 to 14, each for ten years, with people coming and going, several files, and each
+  year's record passed on. A separate model agreed with the counts, chances, forced pairings and slips
+  of 1,499 draws and 1,974 redraws, and that each redraw kept the most gifts. It agreed with the warnings
+  about slips too, in the 1,026 that were small enough to list. Following 1,888 options of the advice,
+  by their files and line numbers alone, gave what each one promised.
+- About 24,000 different characters, at the start, middle and end of a name, through a draw, a redraw
+  and the next year. Each name was refused at once or came back from the record as the same person.
+- 1,295 redraws in which system calls were made to fail, with five kinds of error. None left part of a
+  draw at `--out`, lost a warning and saved, or exited with 0 unsaved.
+- Input from pipes and through links, odd spellings of `--out` and `--number`, and options given twice.
+  The numbers of 3,000 draws for fifteen people were evenly spread.
+
+### For the owner to decide
+
+These are within the rules too, and the seven above still stand. The worst are first.
+
+8. **Should a redraw stop if it lacks the history that its draw had?** From the second year on, a draw
+   is `draw family.txt 2026/record.txt`, but README.md's redraw names only the family's file and
+   `--from`. Run like that, with one of six leaving, 93 of 300 redraws repeated a pairing from 2026.
+   The only sign is "No draw from last year was given." in the summary.
+9. **Should a year that `remember:` reaches get a note if it's missing?** A record has just one year.
+   With `remember: 3` in 2028 and only the 2027 record, the summary says "Nobody may repeat a pairing
+   from 2027." Nothing says that 2025 and 2026 are missing, so their pairings can repeat.
+10. **Should someone who leaves and comes back be told to throw their slip away?** Gus drops out, there's
+    a redraw, and then he returns in another. In 62 of 100 tries among six, he then had two ordinary
+    slips for 2027 that named different people, and neither said which one counts.
+11. **Should two draws for one earlier year get a note?** Naming every record, as `*/record.txt` does,
+    takes in trial draws and replaced ones, and all their gifts are excluded with no note. Four people
+    with Ann -> Bob -> Cy -> Dee -> Ann in 2026 have 2 draws. Add a trial of Ann -> Cy -> Bob -> Dee ->
+    Ann, and they have none, and the best advice is to drop the real year along with it.
+12. **Should README.md say to clear the wishes each year?** It says only to change `year:` and name the
+    record. Then last year's wishes are on the new slips, and nothing that's printed shows it.
+13. **Should `--number` depend on the order of the files?** With people in two files, `draw x y` and
+    `draw y x` with `--number 100` both wrote "100 of 265", and all six gifts differed. NOTES.md allows
+    that, but README.md asks only for "the same files", and a lost slip that's made again would be wrong.
+14. **Should "couldn't save the draw" be said when the folder is there?** If the disk fails at the very
+    last sync, that's the error, with exit code 3, though `--out` has the whole draw. Trying again is
+    refused, since the folder exists. Nothing is lost.
