@@ -916,3 +916,32 @@ test "any family's wishes change nothing that's printed, and nothing in the reco
     expect all_but_the_slips(typed, number, "wished") == all_but_the_slips(plain, number, "plain")
   })
 }
+
+// Returns the record of a draw in which each of these people gives to the next.
+fn circle(year: Int, names: Str) -> Text {
+  givers = names.words().list()
+  List
+    .filled_by(givers.size, at => "{year}: {givers[at]} -> {givers[(at + 1) % givers.size]}\n")
+    .join("")
+}
+
+const this_record: Text = circle(2027, "Ann Cy Eve Bob Gus Dee")
+
+fn last_year_warning(year: Int) -> Text {
+  "warning: no draw from {year} was given, so this redraw could repeat a pairing. If there was one, name its record too.\n"
+}
+
+test "a redraw without last year's record warns that a pairing could repeat" with scenarios {
+  with_old_draw("year: 2027\npeople: Ann, Bob, Cy, Dee, Eve\n", this_record, () => {
+    expect run_command(redraw) == CommandResult {
+      stdout: """
+        5 people in 2027: Ann, Bob, Cy, Dee and Eve.
+        No draw from last year was given.
+        There are 44 legal draws.
+        Left: Gus.
+        {redraw_handout}
+        """,
+      stderr: "{redraw_warning}{last_year_warning(2026)}",
+    }
+  })
+}
