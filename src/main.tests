@@ -945,3 +945,40 @@ test "a redraw without last year's record warns that a pairing could repeat" wit
     }
   })
 }
+
+const cousins: List<Text> = ["Ann", "Bob", "Cy", "Dee", "Eve", "Gus"]
+
+fn record_of(year: Int, names: [Text], draw: [Int]) -> Text {
+  List.filled_by(draw.size, at => "{year}: {names[at]} -> {names[draw[at]]}\n").join("")
+}
+
+test "whichever records are named, a redraw avoids last year's pairings or warns that it may not" (
+  year: entries.Year,
+  memory: Few,
+  is_named: [Bool; 2],
+  orders: [u32; 3],
+) with scenarios {
+  // An earlier draw's year needs four digits too.
+  if year < 1002 { return }
+  history = List.filled_by(3, years_ago => shuffled(6, orders[years_ago]))
+  people = "year: {year}\nremember: {memory + 1}\npeople: {cousins[..5].join(", ")}\n"
+  with_old_draw(people, record_of(year, cousins, history[0]), () => {
+    var files = ""
+    for years_ago in 1..=2 {
+      write_file("past{years_ago}", record_of(year - years_ago, cousins, history[years_ago]))
+      if is_named[years_ago - 1] { files.add(" past{years_ago}") }
+    }
+
+    outcome = run_command("{redraw}{files}")
+    expect outcome.exit_code == 0
+    ending = outcome.stderr.cut_text(redraw_warning).1
+    if is_named[0] {
+      expect ending == ""
+      for giver, recipient in open_slips("new", cousins[..5]) {
+        expect recipient != history[1][giver]
+      }
+    } else {
+      expect ending == last_year_warning(year - 1)
+    }
+  })
+}
