@@ -28,6 +28,8 @@
     show whose they are, in a draw or a redraw.
 16. Wishes never change the count, a chance, a warning or a draw's number. They aren't printed, and
     aren't in the record.
+17. A redraw that was given no draw from last year warns that a pairing could repeat, directly after
+    the warning that every redraw has.
 
 ## Other rules that a user would notice
 - Two people may draw each other.
@@ -79,7 +81,9 @@
   is reported first.
 - The old record may have any number of people, even if none of them is still in the family.
 - Those who left are printed in the order of the record's givers, and aren't sorted.
-- The redraw's warning speaks only of those who left or have a new recipient. README.md explains what
+- With no legal draw, `redraw` gives the notes and the advice, and none of its warnings, since
+  nothing is redrawn.
+- The redraw's usual warning speaks only of those who left or have a new recipient. README.md explains what
   others may work out.
 - Someone who joined gets an ordinary slip. Someone whose recipient left is told that theirs changed.
 - Control characters in a file's or a folder's name are printed as escapes, such as `\x1b`. A tab is

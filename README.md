@@ -55,9 +55,13 @@ goes by the recipient alone, even if the wishes are new.
 
 ## When someone drops out or joins
 
-Edit the family's file to say who's in it now, and what's excluded. Then name this year's record:
+Edit the family's file to say who's in it now, and what's excluded. Then name all the files that you
+drew with, including last year's record, and give this year's record to `--from`:
 
-    tmp/main redraw examples/family.txt --from tmp/2027/record.txt --out tmp/2027-again
+    tmp/main redraw family.txt 2026/record.txt --from 2027/record.txt --out 2027-again
+
+This year's record doesn't say what was excluded, so without last year's a redraw could repeat a
+pairing. It warns you if it was given no draw from last year.
 
 Of all the legal draws, `redraw` takes those in which the most givers keep their recipient, and picks
 one evenly. It prints who left and who joined. Check those names before you pass anything on, since a

@@ -38,6 +38,8 @@ pub data Family {
 
 pub fn Family.size(self) -> Headcount { @names.size }
 
+pub fn Family.has_last_year(self) -> Bool { @remembered.any(earlier => earlier == @year - 1) }
+
 pub fn Family.rules(self) -> Rules { Rules.of(@size(), @exclusions) }
 
 // `place` is a file's name and a line number.

@@ -340,6 +340,35 @@ fn choose_redraw(rules: Rules, old_gifts: [OldGift]) -> List<Int> {
   best.pick(choose_number(none, best.count()))
 }
 
+fn warn_of_last_year(group: Family) {
+  claim if succeeds {
+    any print_warning(text) returned _ { text == report.last_year_warning(group) }
+  }
+
+  print_warning(report.last_year_warning(group))
+}
+
+// Gives the warnings that a redraw has, beyond those of a fresh draw.
+fn warn_of_redraw(group: Family) {
+  claim if succeeds {
+    any print_warning(text) returned _ { text == report.redraw_warning }
+  }
+
+  // That one is directly followed by another, exactly if last year's pairings aren't excluded.
+  claim if succeeds {
+    (warn_of_last_year returned _) == every year in group.remembered { year != group.year - 1 }
+  }
+
+  claim before warn_of_last_year(warned) {
+    warned == group and last print_warning(text) returned _ and text == report.redraw_warning
+  }
+
+  claim if succeeds { no_warning_was_lost() }
+
+  print_warning(report.redraw_warning)
+  if not group.has_last_year() { warn_of_last_year(group) }
+}
+
 fn redraw_names(group: Family, options: RedrawOptions) {
   // Nothing is printed until the record has been accepted.
   claim before read_old_draw(file, now) { identical(file, options.from) and now == group }
@@ -349,14 +378,17 @@ fn redraw_names(group: Family, options: RedrawOptions) {
     any read_old_draw returned read { left == read.left and joined == read.joined }
   }
 
+  // The redraw's own warnings come after the others.
+  claim before warn_of_redraw(warned) { warned == group and survey returned _ }
+  claim before survey(_) { warn_of_redraw never called }
+
   // One draw is chosen, for this family and its old gifts, once every warning has been given.
   claim choose_redraw.calls.size <= 1
   claim before choose_redraw(rules, old_gifts) {
     rules == group.rules()
       and (any read_old_draw returned read { old_gifts == read.gifts })
       and survey returned _
-      and last print_warning(text) returned _
-      and text == report.redraw_warning
+      and warn_of_redraw(group) returned _
   }
 
   // The slips are of that draw and those old gifts, and the record has the draw's ordinary number.
@@ -384,7 +416,7 @@ fn redraw_names(group: Family, options: RedrawOptions) {
   old_draw = read_old_draw(options.from, group)
   legal = survey(group)
   print(report.comings_and_goings(old_draw.left, old_draw.joined))
-  print_warning(report.redraw_warning)
+  warn_of_redraw(group)
 
   draw = choose_redraw(legal.rules, old_draw.gifts)
   number = legal.number_of(draw)

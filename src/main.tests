@@ -527,7 +527,7 @@ test "redraw mends the draw when someone leaves, and prints no secret" with scen
   with_old_draw(without_gus, with_gus, () => {
     expect run_command(redraw) == CommandResult {
       stdout: "{five_summary}Left: Gus.\n{redraw_handout}",
-      stderr: "{run_command("check family.txt").stderr}{redraw_warning}",
+      stderr: "{run_command("check family.txt").stderr}{redraw_warning}{last_year_warning(2026)}",
     }
 
     expect open_slips("new", ["Ann", "Bob", "Cy", "Dee", "Eve"]) == [3, 2, 0, 4, 1]
@@ -564,7 +564,7 @@ test "a redraw's record counts next year, and can be redrawn in its turn" with s
         Keep newer/record.txt unread too, and use it from now on in place of new/record.txt.
 
         """,
-      stderr: redraw_warning,
+      stderr: "{redraw_warning}{last_year_warning(2026)}",
     }
   })
 }
@@ -606,14 +606,14 @@ test "redraw names who left and who joined, from a record that was typed by hand
   })
 }
 
-test "a redraw for new exclusions names nobody, and its warning comes last" with scenarios {
+test "a redraw for new exclusions names nobody, and its warnings come last" with scenarios {
   record =
     "2027: Ann -> Cy\n2027: Bob -> Dee\n2027: Cy -> Bob\n2027: Dee -> Eve\n2027: Eve -> Ann\n"
   with_old_draw("{five}never: Ann -> Cy\nnever: Ann -> Dee\n", record, () => {
     outcome = run_command(redraw)
     expect outcome.exit_code == 0 and outcome.stdout == "{five_summary}{redraw_handout}"
     expect outcome.stderr.starts_with("warning: the exclusions force Ann to give to Eve, so ")
-    expect outcome.stderr.ends_with(redraw_warning)
+    expect outcome.stderr.ends_with("{redraw_warning}{last_year_warning(2026)}")
   })
 }
 
@@ -745,7 +745,12 @@ test "any family's redraw is one of the model's, and its slips and its number ar
     }
 
     expect outcome.exit_code == 0 and outcome.stdout.starts_with(checked.stdout)
-    expect outcome.stderr == "{checked.stderr}{redraw_warning}"
+    var warnings = "{checked.stderr}{redraw_warning}"
+    if checked.stdout.contains("No draw from last year was given.") {
+      warnings.add(last_year_warning(typed.meant.year - 1))
+    }
+
+    expect outcome.stderr == warnings
 
     draw = open_slips("new", names)
     expect_wishes("new", typed.meant, draw)
@@ -859,7 +864,7 @@ test "a draw and its redraw pass on the wishes, and print none" with scenarios {
 
     expect run_command("redraw later.txt --from old/record.txt --out new") == CommandResult {
       stdout: "5 people in 2027: Ann, Bob, Dee, Eve and Hal.\n{counted}\nLeft: Gus.\nJoined: Hal.\n{redraw_handout}",
-      stderr: redraw_warning,
+      stderr: "{redraw_warning}{last_year_warning(2026)}",
     }
 
     gift = "Gift exchange 2027\n\nAnn, you are giving a present to Dee."

@@ -23,9 +23,7 @@ fn years(list: [Year]) -> Text { listing(list.map(year => "{year}")) }
 
 fn history(group: Family) -> Text {
   var text = ""
-  if not group.remembered.any(year => year == group.year - 1) {
-    text.add("No draw from last year was given.\n")
-  }
+  if not group.has_last_year() { text.add("No draw from last year was given.\n") }
 
   if not group.remembered.is_empty() {
     text.add("Nobody may repeat a pairing from {years(group.remembered)}.\n")
@@ -83,6 +81,10 @@ pub fn slip_warning(group: Family, giver: Int, others: [Int]) -> Text {
 
 // Saying who could work out what would tell the organizer whose gift changed.
 pub const redraw_warning: Str = "warning: a redraw changes few gifts, so someone who left or has a new recipient may work out another's gift."
+
+pub fn last_year_warning(group: Family) -> Text {
+  "warning: no draw from {group.year - 1} was given, so this redraw could repeat a pairing. If there was one, name its record too."
+}
 
 fn arrow(group: Family, pairing: Pairing) -> Text {
   "{group.names[pairing.giver]} -> {group.names[pairing.recipient]}"
