@@ -987,3 +987,42 @@ test "whichever records are named, a redraw avoids last year's pairings or warns
     }
   })
 }
+
+const six: Str = "people: Ann, Bob, Cy, Dee, Eve, Gus\n"
+const last_record: Text = circle(2026, "Ann Bob Cy Dee Eve Gus")
+
+fn newcomers_warning(names: Str) -> Text {
+  "warning: {names} will probably draw only one another, so their gifts are easier to guess. A fresh draw avoids that.\n"
+}
+
+test "a redraw warns that those who joined will probably draw one another" with scenarios {
+  with_old_draw("year: 2027\n{six}people: Xi, Yo, Zed\nnever: Xi -> Yo\n", this_record, () => {
+    write_file("2026.txt", last_record)
+    expect run_command("{redraw} 2026.txt") == CommandResult {
+      stdout: """
+        9 people in 2027: Ann, Bob, Cy, Dee, Eve, Gus, Xi, Yo and Zed.
+        Nobody may repeat a pairing from 2026.
+        There are 54,884 legal draws.
+        Joined: Xi, Yo and Zed.
+        {redraw_handout.replace("5 slips", "9 slips")}
+        """,
+      stderr: "{redraw_warning}{newcomers_warning("Xi, Yo and Zed")}",
+    }
+  })
+}
+
+test "it warns of them last, even if an old gift has since been excluded" with scenarios {
+  people = "year: 2027\npeople: Yo, Ann, Bob, Cy, Dee, Eve, Gus, Xi\nnever: Ann -> Cy\n"
+  with_old_draw(people, this_record, () => {
+    expect run_command(redraw) == CommandResult {
+      stdout: """
+        8 people in 2027: Yo, Ann, Bob, Cy, Dee, Eve, Gus and Xi.
+        No draw from last year was given.
+        There are 12,714 legal draws.
+        Joined: Yo and Xi.
+        {redraw_handout.replace("5 slips", "8 slips")}
+        """,
+      stderr: "{redraw_warning}{last_year_warning(2026)}{newcomers_warning("Yo and Xi")}",
+    }
+  })
+}
