@@ -424,6 +424,11 @@ fn expect_wishes(folder: Str, group: Family, draw: [Int]) {
   }
 }
 
+fn listing(names: [Text]) -> Text {
+  last = names[names.size - 1]
+  if names.size == 1 { last } else { "{names[..names.size - 1].join(", ")} and {last}" }
+}
+
 fn expected_warnings(names: [Text], all: [List<Int>]) -> List<Text> {
   var warnings = List<Text>()
   for giver, recipient in all[0] {
@@ -434,10 +439,9 @@ fn expected_warnings(names: [Text], all: [List<Int>]) -> List<Text> {
   }
 
   for giver, name in names {
-    var others = model.revealed_to(all, giver).map(other => names[other])
-    last = others.pop() else continue
-    who = if others.is_empty() { last } else { "{others.join(", ")} and {last}" }
-    warnings.push("warning: {name} could work out from their own slip who {who} drew.")
+    others = model.revealed_to(all, giver).map(other => names[other])
+    if others.is_empty() { continue }
+    warnings.push("warning: {name} could work out from their own slip who {listing(others)} drew.")
   }
 
   warnings
@@ -725,6 +729,21 @@ fn old_givers(names: [Text], joiners: Few, leavers: Few) -> List<Text> {
   stayers + List.filled_by(max(leavers, 2 - stayers.size), n => "Gone{n}")
 }
 
+// The warnings that follow those of `check`, if these were the givers in the old draw.
+fn expected_redraw_warnings(group: Family, givers: [Text]) -> Text {
+  var warnings = "{redraw_warning}"
+  if group.remembered.last() != group.year - 1 { warnings.add(last_year_warning(group.year - 1)) }
+
+  joined = List.filled_by(group.size(), at => at).filter(at => not givers.has(group.names[at]))
+  if givers.all(giver => group.names.has(giver))
+      and not joined.is_empty()
+      and model.can_draw_alone(group.size(), group.exclusions, joined) {
+    warnings.add(newcomers_warning(listing(joined.map(person => group.names[person]))))
+  }
+
+  warnings
+}
+
 test "any family's redraw is one of the model's, and its slips and its number are true" (
   seed: u32,
   size: SampleSize,
@@ -734,23 +753,19 @@ test "any family's redraw is one of the model's, and its slips and its number ar
 ) with scenarios {
   typed = organizer.make_up(seed, size, max_pairings: size)
   names = typed.meant.names
+  givers = old_givers(names, joiners, leavers)
   all = model.all_draws(size, typed.meant.exclusions)
   with_tool(() => {
     files = write_files(typed)
     checked = run_command("check {files}")
-    (outcome, before) = redraw_from(typed, old_givers(names, joiners, leavers), order, "new")
+    (outcome, before) = redraw_from(typed, givers, order, "new")
     if all.is_empty() {
       expect outcome == checked and read_file("new/record.txt") is none
       return
     }
 
     expect outcome.exit_code == 0 and outcome.stdout.starts_with(checked.stdout)
-    var warnings = "{checked.stderr}{redraw_warning}"
-    if checked.stdout.contains("No draw from last year was given.") {
-      warnings.add(last_year_warning(typed.meant.year - 1))
-    }
-
-    expect outcome.stderr == warnings
+    expect outcome.stderr == "{checked.stderr}{expected_redraw_warnings(typed.meant, givers)}"
 
     draw = open_slips("new", names)
     expect_wishes("new", typed.meant, draw)
@@ -1023,6 +1038,33 @@ test "it warns of them last, even if an old gift has since been excluded" with s
         {redraw_handout.replace("5 slips", "8 slips")}
         """,
       stderr: "{redraw_warning}{last_year_warning(2026)}{newcomers_warning("Yo and Xi")}",
+    }
+  })
+}
+
+test "whoever joins, they're warned of just if nobody left and they could draw alone" (
+  seed: u32,
+  has_joined: [Bool; 6],
+  order: u32,
+) with scenarios {
+  typed = organizer.make_up(seed, 6, max_pairings: 12)
+  names = typed.meant.names
+  joined = List.filled_by(6, person => person).filter(person => has_joined[person])
+  stayers = names.filter(name => not joined.any(person => names[person] == name))
+  if model.all_draws(6, typed.meant.exclusions).is_empty() { return }
+  with_tool(() => {
+    checked = run_command("check {write_files(typed)}")
+    for leavers in max(2 - stayers.size, 0)..=2 {
+      givers = stayers + List.filled_by(leavers, n => "Gone{n}")
+      (outcome, _) = redraw_from(typed, givers, order, "new{leavers}")
+      expect outcome.exit_code == 0
+      expect outcome.stderr == "{checked.stderr}{expected_redraw_warnings(typed.meant, givers)}"
+
+      // Going by the slips alone, newcomers never keep to themselves unannounced, if nobody left.
+      draw = open_slips("new{leavers}", names)
+      if leavers == 0 and not joined.is_empty() and joined.all(giver => joined.has(draw[giver])) {
+        expect outcome.stderr.contains(" will probably draw only one another")
+      }
     }
   })
 }

@@ -84,3 +84,12 @@ fn kept_count(draw: [Int], before: [Int?]) -> Int {
 
   count
 }
+
+// Whether these people could draw among themselves, if the rest of the family stayed out of it.
+pub fn can_draw_alone(size: Int, list: [Exclusion], people: [Int]) -> Bool {
+  orders(people.size).any(order => {
+    var draw = List.filled(size, -1)
+    for at, giver in people { draw[giver] = people[order[at]] }
+    people.all(giver => draw[giver] != giver) and not list.any(exclusion => breaks(draw, exclusion))
+  })
+}
