@@ -3,6 +3,9 @@
 ## Open questions
 - **Should the error for an unknown line list `wish:`?** It lists the other kinds of line. It's left as
   it was, since files with no wishes have to give just what they did before.
+- **Should newcomers be warned of when the others can't draw without them?** If Ann and Bob become a
+  household as Xi and Yo join, Xi and Yo could draw each other, but no whole draw has that. They get the
+  warning, which asks only about those who joined, and is printed even if an old gift is now excluded.
 
 ## Rules that must always hold
 1. Everyone gives once and receives once.
@@ -30,6 +33,8 @@
     aren't in the record.
 17. A redraw that was given no draw from last year warns that a pairing could repeat, directly after
     the warning that every redraw has.
+18. A redraw's last warning names those who joined, exactly if nobody left and they could legally draw
+    among themselves. It goes by the names and the exclusions, and never by the old gifts.
 
 ## Other rules that a user would notice
 - Two people may draw each other.

@@ -80,11 +80,17 @@ types it for you, have them go down the list of people, and not from each giver 
 **A redraw is less secret than a fresh draw,** and always warns of that. If Ann had Gus, Gus had Bob,
 and Gus leaves, then Ann most likely gets Bob. So Gus can guess that whoever had him now has Bob, and
 Ann that Gus had Bob. Likewise, if Ann's new recipient is Hal, who has just joined, she can guess that
-Hal has her old one. If two people join and nothing else changes, they draw each other unless that's
-excluded, and anyone can work that out. Where the exclusions are tight, anyone who knows them may work
-out more, including you and those whose slips are the same. The other warnings count only what a fresh
-draw would give away. A fresh `draw` avoids all this, since it owes nothing to the old one, but changes
-most gifts.
+Hal has her old one. Where the exclusions are tight, anyone who knows them may work out more, including
+you and those whose slips are the same. The warnings of forced pairings and of slips count only what a
+fresh draw would give away.
+
+If several people join and nothing else changes, they draw only one another unless that's excluded, and
+anyone can work that out. So if nobody left, and those who joined could legally draw among themselves,
+the last warning names them. You get it even if an old gift has since been excluded, so that it says
+nothing of the old draw. **It isn't printed if anyone left,** though those who joined may still draw only
+one another.
+
+A fresh `draw` avoids all this, since it owes nothing to the old one, but changes most gifts.
 
 ## The family's file
 

@@ -68,6 +68,26 @@ pub fn Rules.fixing(self, giver: Int, recipient: Int) -> Rules {
   Rules { ..self, allowed }
 }
 
+// The rules for a draw among just these people, who are known there by their position in this list.
+pub fn Rules.among(self, people: [Int]) -> Rules {
+  require people.size <= max_people
+  claim result.size == people.size
+  claim every giver in 0..people.size {
+    every recipient in 0..people.size {
+      result.allows(giver, recipient) == @allows(people[giver], people[recipient])
+    }
+  }
+
+  var allowed = [[false; max_people]; max_people]
+  for giver in 0..people.size {
+    for recipient in 0..people.size {
+      allowed[giver][recipient] = @allows(people[giver], people[recipient])
+    }
+  }
+
+  Rules { size: people.size, allowed }
+}
+
 // The first givers have drawn these recipients, who are all allowed and all different.
 pub spec fn is_legal_start(rules: Rules, start: [Int]) -> Bool {
   start.size <= rules.size

@@ -42,6 +42,12 @@ pub fn Family.has_last_year(self) -> Bool { @remembered.any(earlier => earlier =
 
 pub fn Family.rules(self) -> Rules { Rules.of(@size(), @exclusions) }
 
+// The rules for a draw among just the members who are listed under these names.
+pub fn Family.rules_among(self, names: [Text]) -> Rules {
+  @rules()
+    .among(List.filled_by(@size(), person => person).filter(person => names.has(@names[person])))
+}
+
 // `place` is a file's name and a line number.
 type Line { place: Text, entry: Entry }
 

@@ -9,6 +9,7 @@ import ./entries
 import ./exclusions { Pairing, Rules }
 import ./family { Family, Gift, OldDraw, Source }
 import ./keeping { OldGift }
+import ./matching
 import ./papers { Paper }
 import ./remedies
 import ./report
@@ -348,8 +349,17 @@ fn warn_of_last_year(group: Family) {
   print_warning(report.last_year_warning(group))
 }
 
-// Gives the warnings that a redraw has, beyond those of a fresh draw.
-fn warn_of_redraw(group: Family) {
+fn warn_of_newcomers(joined: [Text]) {
+  claim if succeeds {
+    any print_warning(text) returned _ { text == report.newcomers_warning(joined) }
+  }
+
+  print_warning(report.newcomers_warning(joined))
+}
+
+// Gives the warnings that a redraw has, beyond those of a fresh draw. It isn't given the old gifts,
+// so no warning can depend on them.
+fn warn_of_redraw(group: Family, left: [Text], joined: [Text]) {
   claim if succeeds {
     any print_warning(text) returned _ { text == report.redraw_warning }
   }
@@ -363,10 +373,25 @@ fn warn_of_redraw(group: Family) {
     warned == group and last print_warning(text) returned _ and text == report.redraw_warning
   }
 
+  // They end with the newcomers', exactly if nobody left and those could draw among themselves.
+  claim if succeeds {
+    (warn_of_newcomers returned _)
+      == (left.size == 0
+        and joined.size > 0
+        and draws.legal_draws(group.rules_among(joined)).size > 0)
+  }
+
+  claim before warn_of_newcomers(named) { named == joined }
+  claim after warn_of_newcomers(_) returned _ { print_warning never called }
   claim if succeeds { no_warning_was_lost() }
 
   print_warning(report.redraw_warning)
   if not group.has_last_year() { warn_of_last_year(group) }
+  if left.is_empty()
+      and not joined.is_empty()
+      and matching.any_draw(group.rules_among(joined)) is not none {
+    warn_of_newcomers(joined)
+  }
 }
 
 fn redraw_names(group: Family, options: RedrawOptions) {
@@ -378,8 +403,13 @@ fn redraw_names(group: Family, options: RedrawOptions) {
     any read_old_draw returned read { left == read.left and joined == read.joined }
   }
 
-  // The redraw's own warnings come after the others.
-  claim before warn_of_redraw(warned) { warned == group and survey returned _ }
+  // The redraw's own warnings come after the others, and go by the same comings and goings.
+  claim before warn_of_redraw(warned, left, joined) {
+    warned == group
+      and survey returned _
+      and any read_old_draw returned read { left == read.left and joined == read.joined }
+  }
+
   claim before survey(_) { warn_of_redraw never called }
 
   // One draw is chosen, for this family and its old gifts, once every warning has been given.
@@ -388,7 +418,7 @@ fn redraw_names(group: Family, options: RedrawOptions) {
     rules == group.rules()
       and (any read_old_draw returned read { old_gifts == read.gifts })
       and survey returned _
-      and warn_of_redraw(group) returned _
+      and warn_of_redraw returned _
   }
 
   // The slips are of that draw and those old gifts, and the record has the draw's ordinary number.
@@ -416,7 +446,7 @@ fn redraw_names(group: Family, options: RedrawOptions) {
   old_draw = read_old_draw(options.from, group)
   legal = survey(group)
   print(report.comings_and_goings(old_draw.left, old_draw.joined))
-  warn_of_redraw(group)
+  warn_of_redraw(group, old_draw.left, old_draw.joined)
 
   draw = choose_redraw(legal.rules, old_draw.gifts)
   number = legal.number_of(draw)

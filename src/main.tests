@@ -1068,3 +1068,14 @@ test "whoever joins, they're warned of just if nobody left and they could draw a
     }
   })
 }
+
+test "newcomers are warned of even if the others can't draw without them" with scenarios {
+  with_old_draw(
+    "year: 2027\nhousehold: Ann, Bob\npeople: Xi, Yo\n",
+    circle(2027, "Ann Bob"),
+    () => {
+      outcome = run_command(redraw)
+      expect outcome.exit_code == 0 and outcome.stderr.ends_with(newcomers_warning("Xi and Yo"))
+    },
+  )
+}

@@ -86,6 +86,10 @@ pub fn last_year_warning(group: Family) -> Text {
   "warning: no draw from {group.year - 1} was given, so this redraw could repeat a pairing. If there was one, name its record too."
 }
 
+pub fn newcomers_warning(joined: [Text]) -> Text {
+  "warning: {listing(joined)} will probably draw only one another, so their gifts are easier to guess. A fresh draw avoids that."
+}
+
 fn arrow(group: Family, pairing: Pairing) -> Text {
   "{group.names[pairing.giver]} -> {group.names[pairing.recipient]}"
 }
