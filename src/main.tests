@@ -1079,3 +1079,14 @@ test "newcomers are warned of even if the others can't draw without them" with s
     },
   )
 }
+
+const joined_ending: Str = "If you have an earlier slip for 2027, throw it away.\nKeep it a secret!"
+
+test "someone who drops out and comes back is told to throw their first slip away" with scenarios {
+  with_old_draw("year: 2027\n{six}", this_record, () => {
+    write_file("five.txt", "year: 2027\npeople: Ann, Bob, Cy, Dee, Eve\n")
+    expect run_command("redraw five.txt --from old/record.txt --out between").exit_code == 0
+    expect run_command("redraw family.txt --from between/record.txt --out new").exit_code == 0
+    expect end_of_slip("Gus") == joined_ending
+  })
+}
