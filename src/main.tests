@@ -1090,3 +1090,30 @@ test "someone who drops out and comes back is told to throw their first slip awa
     expect end_of_slip("Gus") == joined_ending
   })
 }
+
+test "whoever comes and goes, those who do as their slips say are left with one recipient" (
+  year: entries.Year,
+  absences: [[Bool; 4]; 4],
+) with scenarios {
+  with_tool(() => {
+    // The recipients on the slips that each person still holds.
+    var held = Map<Text, List<Text>>()
+    for round, is_absent in absences {
+      names = cousins[..2] + [2, 3, 4, 5].filter(at => not is_absent[at - 2]).map(at => cousins[at])
+      write_file("family", "year: {year}\npeople: {names.join(", ")}\n")
+      command = if round == 0 { "draw" } else { "redraw --from out{round - 1}/record.txt" }
+      expect run_command("{command} family --out out{round}").exit_code == 0
+      for giver, recipient in open_slips("out{round}", names) {
+        slip = read_file("out{round}/slips/{names[giver]}.txt") else panic("there's no slip")
+        edit recipients = held.get_or_insert(names[giver], [])
+        if slip.contains("throw your last slip away")
+            or slip.contains("If you have an earlier slip for {year}, throw it away.") {
+          recipients.clear()
+        }
+
+        recipients.push(names[recipient])
+        expect recipients.all(name => name == names[recipient])
+      }
+    }
+  })
+}

@@ -24,9 +24,13 @@ spec fn would_like(name: Text, wishes: [Text]) -> [u8] {
   wishes.flat_map(wish => "{name} would like: {wish}\n".bytes)
 }
 
-// What a slip has to say about the giver's last one.
-spec fn true_news(old_gift: OldGift, recipient: Int) -> [u8] {
-  if old_gift is :newcomer { return [] }
+// What a redraw's slip has to say about the giver's last one. Even a newcomer may hold one, from
+// before they dropped out.
+spec fn true_news(year: Int, old_gift: OldGift, recipient: Int) -> [u8] {
+  if old_gift is :newcomer {
+    return "If you have an earlier slip for {year}, throw it away.\n".bytes
+  }
+
   if old_gift is :to_member(last) and last == recipient {
     "This is the same as on your last slip.\n".bytes
   } else {
@@ -79,7 +83,7 @@ fn room_for_wishes(group: Family) -> Int {
 
 // In a fresh draw, everyone is a newcomer.
 pub fn slip(group: Family, giver: Int, recipient: Int, old_gift: OldGift = :newcomer) -> Paper {
-  claim is_slip(result, group, giver, recipient, true_news(old_gift, recipient))
+  claim is_slip(result, group, giver, recipient, true_news(group.year, old_gift, recipient))
 
   (news, shortfall) = match old_gift {
     :newcomer => ("", 0)
@@ -111,7 +115,7 @@ pub fn slip(group: Family, giver: Int, recipient: Int, old_gift: OldGift = :newc
   spec closing = "\n".bytes
     + would_like(name, group.wishes[recipient])
     + "\n".bytes
-    + true_news(old_gift, recipient)
+    + true_news(group.year, old_gift, recipient)
     + "Keep it a secret!".bytes
   prove paper.text.bytes
     == opening
@@ -192,6 +196,16 @@ pub fn for_redraw(
   claim result.size == draw.size + 1
   claim every giver, recipient in draw {
     result[giver] == slip(group, giver, recipient, old_gifts[giver])
+  }
+
+  claim every giver, recipient in draw {
+    is_slip(
+      result[giver],
+      group,
+      giver,
+      recipient,
+      true_news(group.year, old_gifts[giver], recipient),
+    )
   }
 
   claim is_record(result[draw.size], group, draw, number, count)
