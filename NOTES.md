@@ -25,7 +25,7 @@
 12. Nothing that the organizer sees of a redraw without opening a file (what's printed, the exit code,
     the files' names and sizes) depends on who drew whom, before or after, or on whose gift changed.
 13. Each slip of a redraw says truly whether its giver's recipient has changed, and never names the
-    old one.
+    old one. The slip of someone who joined says instead to throw away any earlier one for this year.
 14. The record that a redraw starts from is never altered.
 15. A slip has all of its recipient's wishes, in the order given, and nobody else's. Its size doesn't
     show whose they are, in a draw or a redraw.
@@ -90,7 +90,7 @@
   nothing is redrawn.
 - The redraw's usual warning speaks only of those who left or have a new recipient. README.md explains what
   others may work out.
-- Someone who joined gets an ordinary slip. Someone whose recipient left is told that theirs changed.
+- Someone whose recipient left is told that theirs changed.
 - Control characters in a file's or a folder's name are printed as escapes, such as `\x1b`. A tab is
   left as it is, as in an error about a line.
 - A percentage is shown as 0.0% or 100.0% only if that's exact.

@@ -68,8 +68,10 @@ one evenly. It prints who left and who joined. Check those names before you pass
 misspelled one shows up as both.
 
 Everyone gets a new slip, or you could tell whose gift changed. Those who were in the old record are
-told whether theirs is the same or has changed. From then on, use the new record in place of the old
-one, which is left as it was. Its number is an ordinary one, so `draw --number N` gives the same gifts.
+told whether theirs is the same or has changed. Those who joined are told to throw away any earlier slip
+for this year, since they may have dropped out and come back. From then on, use the new record in place
+of the old one, which is left as it was. Its number is an ordinary one, so `draw --number N` gives the
+same gifts.
 
 The old record can come from `draw` or `redraw`, or be typed by hand in lines such as
 `2027: Ann -> Cy`. It has to be a whole draw: only this year's gifts, comments and blank lines, with
@@ -183,10 +185,10 @@ Within those limits:
   the draws that keep as many, each counted once, and the search for those always ends. The warning
   that a redraw is less secret comes before that choice. The new record has the draw's ordinary number.
 - **A redraw's slips.** Each says truly whether its giver's recipient differs from the one in the
-  record given to `--from`, and a newcomer's doesn't say. That record has to be the latest, and nothing
-  checks that it is. A slip has just the new recipient's wishes, and outside them it names only the
-  giver and that recipient. Neither its file's name nor its size depends on the old recipient, the new
-  one, or whether they differ.
+  record given to `--from`, and a newcomer's says to throw away any earlier slip for this year. That
+  record has to be the latest, and nothing checks that it is. A slip has just the new recipient's
+  wishes, and outside them it names only the giver and that recipient. Neither its file's name nor its
+  size depends on the old recipient, the new one, or whether they differ.
 - **The save.** A `draw` or `redraw` that exits with 0 has saved one folder, at `--out`, with a file
   for each slip and for the record. It doesn't say so any sooner, and no other command writes a file.
   The proof trusts the file library's report that the save worked.

@@ -527,6 +527,10 @@ fn end_of_slip(giver: Str) -> Text {
 const same_ending: Str = "This is the same as on your last slip.\nKeep it a secret!"
 const changed_ending: Str = "This has changed, so throw your last slip away.\nKeep it a secret!"
 
+fn joined_ending(year: Int) -> Text {
+  "If you have an earlier slip for {year}, throw it away.\nKeep it a secret!"
+}
+
 test "redraw mends the draw when someone leaves, and prints no secret" with scenarios {
   with_old_draw(without_gus, with_gus, () => {
     expect run_command(redraw) == CommandResult {
@@ -606,7 +610,7 @@ test "redraw names who left and who joined, from a record that was typed by hand
     }
 
     for giver in ["O'Neil", "Cy"] { expect end_of_slip(giver) == same_ending }
-    expect end_of_slip("Hal") == "Keep it a secret!"
+    expect end_of_slip("Hal") == joined_ending(2027)
   })
 }
 
@@ -772,7 +776,7 @@ test "any family's redraw is one of the model's, and its slips and its number ar
     expect model.keeping_most(all, names.map(name => names.find(try before.get(name)))).has(draw)
     for giver, name in names {
       expect end_of_slip(name) == match before.get(name) {
-        none => "Keep it a secret!"
+        none => joined_ending(typed.meant.year)
         some(last) => if last == names[draw[giver]] { same_ending } else { changed_ending }
       }
     }
@@ -1080,14 +1084,12 @@ test "newcomers are warned of even if the others can't draw without them" with s
   )
 }
 
-const joined_ending: Str = "If you have an earlier slip for 2027, throw it away.\nKeep it a secret!"
-
 test "someone who drops out and comes back is told to throw their first slip away" with scenarios {
   with_old_draw("year: 2027\n{six}", this_record, () => {
     write_file("five.txt", "year: 2027\npeople: Ann, Bob, Cy, Dee, Eve\n")
     expect run_command("redraw five.txt --from old/record.txt --out between").exit_code == 0
     expect run_command("redraw family.txt --from between/record.txt --out new").exit_code == 0
-    expect end_of_slip("Gus") == joined_ending
+    expect end_of_slip("Gus") == joined_ending(2027)
   })
 }
 

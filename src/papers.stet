@@ -24,14 +24,15 @@ spec fn would_like(name: Text, wishes: [Text]) -> [u8] {
   wishes.flat_map(wish => "{name} would like: {wish}\n".bytes)
 }
 
-// What a redraw's slip has to say about the giver's last one. Even a newcomer may hold one, from
+// What a slip has to say about the giver's last one. Even a newcomer to a redraw may hold one, from
 // before they dropped out.
-spec fn true_news(year: Int, old_gift: OldGift, recipient: Int) -> [u8] {
-  if old_gift is :newcomer {
+spec fn true_news(year: Int, old_gift: OldGift?, recipient: Int) -> [u8] {
+  gift = old_gift else return []
+  if gift is :newcomer {
     return "If you have an earlier slip for {year}, throw it away.\n".bytes
   }
 
-  if old_gift is :to_member(last) and last == recipient {
+  if gift is :to_member(last) and last == recipient {
     "This is the same as on your last slip.\n".bytes
   } else {
     "This has changed, so throw your last slip away.\n".bytes
@@ -81,14 +82,16 @@ fn room_for_wishes(group: Family) -> Int {
   room
 }
 
-// In a fresh draw, everyone is a newcomer.
-pub fn slip(group: Family, giver: Int, recipient: Int, old_gift: OldGift = :newcomer) -> Paper {
+// `old_gift` is none in a fresh draw.
+pub fn slip(group: Family, giver: Int, recipient: Int, old_gift: OldGift? = none) -> Paper {
   claim is_slip(result, group, giver, recipient, true_news(group.year, old_gift, recipient))
 
+  joined = "If you have an earlier slip for {group.year}, throw it away.\n"
   (news, shortfall) = match old_gift {
-    :newcomer => ("", 0)
-    :to_member(last) if last == recipient => (unchanged, changed.size - unchanged.size)
-    :to_member(_) | :to_leaver => (changed, 0)
+    none => ("", 0)
+    some(:newcomer) => (joined, 0)
+    some(:to_member(last)) if last == recipient => (unchanged, changed.size - unchanged.size)
+    some(:to_member(_) | :to_leaver) => (changed, 0)
   }
 
   name = group.names[recipient]
@@ -132,10 +135,11 @@ pub proof fn a_slip_looks_the_same_from_outside(
   giver: Int,
   one: Int,
   other: Int,
-  one_old: OldGift,
-  other_old: OldGift,
+  one_old: OldGift?,
+  other_old: OldGift?,
 ) {
-  require (one_old is :newcomer) == (other_old is :newcomer)
+  require (one_old is none) == (other_old is none)
+  require (one_old is some(:newcomer)) == (other_old is some(:newcomer))
   claim if slip(group, giver, one, one_old) returns first
       and slip(group, giver, other, other_old) returns second {
     first.path == second.path and first.text.size == second.text.size
@@ -147,7 +151,7 @@ pub proof fn a_slip_has_room_for_its_name(
   sources: [Source],
   giver: Int,
   recipient: Int,
-  old_gift: OldGift,
+  old_gift: OldGift?,
 ) {
   claim if family.parse(sources) returns group
       and slip(group, giver, recipient, old_gift) returns paper {

@@ -90,7 +90,8 @@ test "a redraw's slip says whether it has changed, and doesn't name the old reci
     == "{opening}         \n\nThis is the same as on your last slip.\nKeep it a secret!\n"
   expect slip(sample(), 0, 2, each(OldGift.to_member(1), OldGift.to_leaver)).text
     == "{opening}\n\nThis has changed, so throw your last slip away.\nKeep it a secret!\n"
-  expect slip(sample(), 0, 2, :newcomer).text == "{opening}\n\nKeep it a secret!\n"
+  expect slip(sample(), 0, 2, :newcomer).text
+    == "{opening}\n\nIf you have an earlier slip for 2027, throw it away.\nKeep it a secret!\n"
 }
 
 test "no redraw's file sizes depend on either draw, or on whose gift changed" (

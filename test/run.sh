@@ -106,6 +106,7 @@ expect_text out 'Left: P20.'
 expect_text out 'Joined: P21.'
 [ "$(grep -l 'This is the same' mended/slips/* | wc -l)" -eq 18 ]
 [ "$(grep -l 'This has changed' mended/slips/* | wc -l)" -eq 1 ]
+[ "$(grep -l 'If you have an earlier slip for 2027' mended/slips/*)" = mended/slips/P21.txt ]
 [ "$(for n in $(seq 10 19); do wc -c < "mended/slips/P$n.txt"; done | sort -u | wc -l)" -eq 1 ]
 [ -z "$(find mended ! -perm 600 ! -perm 700)" ]
 diff -r xmas again
@@ -134,7 +135,7 @@ for folder in wished rewished; do
   grep 'would like' "$folder/slips/$giver.txt" | cmp - wanted
   [ "$(grep -l 'would like' "$folder"/slips/* | wc -l)" -eq 2 ]
 
-  # The slips differ in size only by their givers' names, and by the news that P21 doesn't get.
+  # The slips differ in size only by their givers' names, and by the line that P21 gets for joining.
   for n in $(seq 19); do echo $(($(wc -c < "$folder/slips/P$n.txt") - ${#n})); done > sizes
   [ "$(sort -u sizes | wc -l)" -eq 1 ]
 done
