@@ -1119,3 +1119,43 @@ test "whoever comes and goes, those who do as their slips say are left with one 
     }
   })
 }
+
+fn missing_years_note(count: Int, memory: Int, latest: Int) -> Text {
+  "note: no draw was given for {count} of the last {memory} years (the latest is {latest}), so a pairing could repeat.\n"
+}
+
+test "the years that remember: reaches get a note if they're missing" with scenarios {
+  with_tool(() => {
+    write_file("family.txt", "year: 2028\nremember: 3\n{six}")
+    write_file("2027.txt", this_record)
+    expect run_command("check family.txt 2027.txt") == CommandResult {
+      stdout: """
+        6 people in 2028: Ann, Bob, Cy, Dee, Eve and Gus.
+        Nobody may repeat a pairing from 2027.
+        There are 80 legal draws.
+
+        """,
+      stderr: missing_years_note(2, 3, 2026),
+    }
+  })
+}
+
+test "a year that's too old doesn't make up for a missing one, and the draw goes on"
+    with scenarios {
+  with_tool(() => {
+    history = "{last_record}{this_record}{circle(2020, "Ann Dee")}"
+    write_file("family.txt", "year: 2028\nremember: 3\n{six}{history}")
+    outcome = run_command("draw family.txt --out new")
+    expect outcome.exit_code == 0 and outcome.stderr.starts_with(missing_years_note(1, 3, 2025))
+    expect outcome.stdout == """
+      6 people in 2028: Ann, Bob, Cy, Dee, Eve and Gus.
+      Nobody may repeat a pairing from 2026 and 2027.
+      Pairings from 2020 are old enough to repeat.
+      There are 18 legal draws.
+
+      Wrote 6 slips in new/slips. Pass each one on unread.
+      Keep new/record.txt unread too, and add it to the files next year.
+
+      """
+  })
+}
