@@ -1159,3 +1159,37 @@ test "a year that's too old doesn't make up for a missing one, and the draw goes
       """
   })
 }
+
+fn notes_in(outcome: CommandResult) -> Text {
+  outcome.stderr.lines().filter(line => line.starts_with("note: ")).map(line => "{line}\n").join("")
+}
+
+// Runs each command on family.txt, and expects just these notes from all of them.
+fn expect_notes(notes: Str) {
+  for command in ["check family.txt", "chances family.txt", "draw family.txt --out fresh", redraw] {
+    expect notes_in(run_command(command)) == notes
+  }
+}
+
+type Reach = Int where 1 <= it <= 6
+
+test "whichever years are given, every command says just how many are missing, and the latest" (
+  memory: Reach?,
+  is_given: [Bool; 7],
+) with scenarios {
+  var people = "year: 2027\n{six}", missing = List<Int>()
+  if memory is some(years) { people.add("remember: {years}\n") }
+  for at, has_draw in is_given {
+    year = 2026 - at
+    if has_draw { people.add(circle(year, "Ann Bob")) }
+    if not has_draw and at < (memory else 1) { missing.push(year) }
+  }
+
+  with_old_draw(people, this_record, () => {
+    if memory is some(years) and years >= 2 and missing.max() is some(latest) {
+      expect_notes(missing_years_note(missing.size, years, latest))
+    } else {
+      expect_notes("")
+    }
+  })
+}
