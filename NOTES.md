@@ -35,6 +35,8 @@
     the warning that every redraw has.
 18. A redraw's last warning names those who joined, exactly if nobody left and they could legally draw
     among themselves. It goes by the names and the exclusions, and never by the old gifts.
+19. If `remember:` is 2 or more, and a year that it reaches has no line at all, one note says how many
+    such years there are, and gives the latest.
 
 ## Other rules that a user would notice
 - Two people may draw each other.
@@ -62,6 +64,8 @@
 - A `never:` line or an earlier draw of any year is refused if it has the same person on both sides.
 - In each remembered year, a family member who receives but doesn't give gets a note, and so does one
   who gives but doesn't receive. A line counts even if the name at its other end is unknown.
+- A year that the family skipped, or that came before its first draw, counts as missing too. A year
+  with any line doesn't, even if neither of its names is in the family.
 - A name with the word `and` between spaces, or any of `& ; ， 、`, is one person, since a couple may
   take part as one. A family member who has such a name gets a note.
 - A wish's control characters are the same as a name's, so they include a tab and the marks that change

@@ -124,6 +124,8 @@ Some slips of the hand get a note on standard error, and the command goes on:
 - A family member's name has the word `and` between spaces, in any case, or any of `& ; ， 、`. It
   counts as one person, since a couple may take part as one, and gets the note even if you meant that.
   Names that are joined in another way, as in `Ann + Bob`, `Ann und Bob` or `Ann Bob`, get none.
+- `remember:` is 2 or more, and a year that it reaches has no line at all. One note says how many such
+  years there are, and gives the latest. A record has just one year, so name each year's record.
 
 Files that are refused get only the error, and no notes.
 

@@ -18,8 +18,12 @@ pub data Origin { exclusion: Exclusion, place: Text }
 pub data Gift { year: Year, side: Side, person: Int }
 pub type Side = from | to
 
+// Of the years that count, how many have no line at all, and the latest of those.
+pub data MissingYears { count: Int, latest: Int }
+
 pub data Family {
   year: Year,
+  memory: Memory,
   names: List<Text>,
   // Each person's wishes, in the order given.
   wishes: List<List<Text>>,
@@ -34,6 +38,7 @@ pub data Family {
   strangers: List<Text>,
   // The gifts that a remembered draw lacks, though it has that person on the other side.
   missing_gifts: List<Gift>,
+  missing_years: MissingYears?,
 } where 2 <= names.size <= max_people and wishes.size == names.size
 
 pub fn Family.size(self) -> Headcount { @names.size }
@@ -79,9 +84,11 @@ pub fn parse(sources: [Source]) -> Family {
   origins = origins_in(lines, roster, remembered)
   strangers = strangers_in(lines, roster, remembered)
   missing_gifts = gifts_missing_from(lines, roster, remembered)
+  missing_years = years_missing_from(remembered, year, memory)
   wishes = wishes_in(lines, roster)
   Family {
     year,
+    memory,
     names: roster.names,
     wishes,
     exclusions: list,
@@ -90,6 +97,7 @@ pub fn parse(sources: [Source]) -> Family {
     forgotten,
     strangers,
     missing_gifts,
+    missing_years,
   }
 }
 
@@ -204,6 +212,14 @@ fn gifts_missing_from(lines: [Line], roster: Roster, remembered: [Year]) -> List
   }
 
   missing
+}
+
+// A memory may be any number of years, so this doesn't list them.
+fn years_missing_from(remembered: [Year], year: Year, memory: Memory) -> MissingYears? {
+  var latest = year - 1
+  while remembered.any(earlier => earlier == latest) { latest -= 1 }
+  if year - latest > memory { return none }
+  MissingYears { count: memory - remembered.size, latest }
 }
 
 fn wishes_in(lines: [Line], roster: Roster) -> List<List<Text>> {

@@ -36,6 +36,17 @@ test "remember: counts years, even those that had no draw" {
   expect read("{three}{history}remember: 9223372036854775807").remembered == [2019, 2022, 2025]
 }
 
+test "missing years are counted however far back remember: reaches" {
+  expect read("{three}remember: 9223372036854775807\n2026: Ann -> Bob").missing_years
+    == MissingYears { count: 9223372036854775806, latest: 2025 }
+  expect read("year: 1001\npeople: Ann, Bob\nremember: 2\n1000: Ann -> Bob").missing_years
+    == MissingYears { count: 1, latest: 999 }
+}
+
+test "a year isn't missing if it has any line, even one between strangers" {
+  expect read("{three}remember: 2\n2026: Ann -> Bob\n2025: Dee -> Eve").missing_years is none
+}
+
 test "a line that's repeated is one exclusion" {
   expect read("{three}2026: Ann -> Bob\n2026: ann -> bob").exclusions == [repeat(2026, 0, 1)]
 }

@@ -7,7 +7,7 @@ import unix { Stderr }
 import ./draws { Draws }
 import ./entries
 import ./exclusions { Pairing, Rules }
-import ./family { Family, Gift, OldDraw, Source }
+import ./family { Family, Gift, MissingYears, OldDraw, Source }
 import ./keeping { OldGift }
 import ./matching
 import ./papers { Paper }
@@ -95,12 +95,26 @@ fn give_notes(group: Family) {
     }
   }
 
+  // Missing years get one note, unless only last year counts, which the summary speaks for.
+  claim if succeeds {
+    note_missing_years.calls.size
+      == if group.memory >= 2 and group.missing_years is not none { 1 } else { 0 }
+  }
+
+  claim before note_missing_years(noted, missing) {
+    noted == group and group.missing_years == missing
+  }
+
   claim if succeeds { no_warning_was_lost() }
 
   for name in group.strangers { note_stranger(name) }
   for gift in group.missing_gifts { note_missing_gift(group, gift) }
   for name in group.names {
     if entries.looks_like_several(name) { note_one_person(name) }
+  }
+
+  if group.memory >= 2 and group.missing_years is some(missing) {
+    note_missing_years(group, missing)
   }
 }
 
@@ -147,6 +161,14 @@ fn note_one_person(name: Str) {
   }
 
   print_warning(report.one_person_note(name))
+}
+
+fn note_missing_years(group: Family, missing: MissingYears) {
+  claim if succeeds {
+    any print_warning(text) returned _ { text == report.missing_years_note(group, missing) }
+  }
+
+  print_warning(report.missing_years_note(group, missing))
 }
 
 fn warn(group: Family, pairing: Pairing) {

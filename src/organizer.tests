@@ -1,9 +1,9 @@
 // Makes up a family, and types it into files as an untidy organizer might. What the files mean is
 // decided first, so none of it comes from the code that reads them.
 import random { Rng }
-import ./entries { Year }
+import ./entries { Memory, Year }
 import ./exclusions { Exclusion, Pairing }
-import ./family { Family, Gift, Origin, Source }
+import ./family { Family, Gift, MissingYears, Origin, Source }
 
 pub type FamilySize = Int where 2 <= it <= 20
 
@@ -150,7 +150,7 @@ fn meaning(
   names: [Name],
   size: Int,
   year: Year,
-  memory: Int,
+  memory: Memory,
 ) -> Family {
   var origins = List<Origin>(), strangers = List<Text>()
   var remembered = List<Year>(), forgotten = List<Year>()
@@ -175,8 +175,12 @@ fn meaning(
   var list = List<Exclusion>()
   for origin in origins { list.push_unique(origin.exclusion) }
 
+  missing =
+    List.filled_by(memory, at => year - 1 - at).filter(earlier => not remembered.has(earlier))
+
   Family {
     year,
+    memory,
     names: names[..size].map(name => name.listed),
     wishes: List.filled_by(size, person => facts.filter_map(fact => {
       if fact is :wish(wisher, wish) and wisher == person { wish } else { none }
@@ -187,6 +191,7 @@ fn meaning(
     forgotten: forgotten.sorted(),
     strangers,
     missing_gifts: remembered.sorted().flat_map(earlier => gifts_missing(facts, size, earlier)),
+    missing_years: missing.max().map(latest => MissingYears { count: missing.size, latest }),
   }
 }
 

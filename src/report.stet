@@ -6,7 +6,7 @@ import unicode
 import ./draws { Draws }
 import ./entries { Year }
 import ./exclusions { Exclusion, Pairing, Rules }
-import ./family { Family, Gift }
+import ./family { Family, Gift, MissingYears }
 import ./remedies { Remedy }
 
 // Joins items as in "Ann, Bob and Cy".
@@ -61,6 +61,10 @@ pub fn stranger_note(name: Str) -> Text {
 pub fn missing_gift_note(group: Family, gift: Gift) -> Text {
   name = group.names[gift.person]
   "note: {gift.year} has no gift {gift.side.name} {name}. If a line is missing, a pairing could repeat."
+}
+
+pub fn missing_years_note(group: Family, missing: MissingYears) -> Text {
+  "note: no draw was given for {missing.count} of the last {group.memory} years (the latest is {missing.latest}), so a pairing could repeat."
 }
 
 pub fn one_person_note(name: Str) -> Text {

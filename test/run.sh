@@ -89,7 +89,8 @@ expect_exit 3 sh -c '"$0" draw three --out unwarned 2> /dev/full' "$PROGRAM"
 # Nor if any kind of note is lost. Six people get no warning, so the notes are all there is to lose.
 crowd 6 > six
 expect_exit 0 sh -c '"$0" draw six --out quiet 2> /dev/full' "$PROGRAM"
-for lines in '2026: P1 -> P22\n2026: P22 -> P1' '2026: P1 -> P2' 'people: Ann and Bob'; do
+for lines in '2026: P1 -> P22\n2026: P22 -> P1' '2026: P1 -> P2' 'people: Ann and Bob' \
+  'remember: 2'; do
   printf '%b\n' "$lines" > doubtful
   expect_exit 3 sh -c '"$0" draw six doubtful --out unwarned 2> /dev/full' "$PROGRAM"
   [ ! -e unwarned ]
