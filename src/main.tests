@@ -1193,3 +1193,36 @@ test "whichever years are given, every command says just how many are missing, a
     }
   })
 }
+
+fn double_givers_note(names: Str, year: Int) -> Text {
+  "note: {names} gave more than once in {year}. If that's from a trial or a replaced draw, leave that record out.\n"
+}
+
+test "two draws for one year both count, and get a note" with scenarios {
+  with_tool(() => {
+    write_file("family.txt", "year: 2027\npeople: Gus, Eve, Dee, Cy, Bob, Ann\n")
+    write_file("first.txt", last_record)
+    write_file("second.txt", circle(2026, "ANN BOB CY HAL DEE EVE"))
+    expect run_command("check family.txt first.txt second.txt") == CommandResult {
+      stdout: """
+        6 people in 2027: Gus, Eve, Dee, Cy, Bob and Ann.
+        Nobody may repeat a pairing from 2026.
+        There are 60 legal draws.
+
+        """,
+      stderr: """
+        note: HAL is in an earlier draw but not in the family. If that's a misspelling, a pairing could repeat.
+        {double_givers_note("Eve and Cy", 2026)}
+        """,
+    }
+  })
+}
+
+test "a trial that leaves no legal draw gets that note too" with scenarios {
+  with_tool(() => {
+    history = "{circle(2026, "Ann Bob Cy Dee")}{circle(2026, "Ann Cy Bob Dee")}"
+    write_file("family.txt", "year: 2027\npeople: Ann, Bob, Cy, Dee\n{history}")
+    outcome = run_command("check family.txt")
+    expect outcome.exit_code == 1 and outcome.stderr == double_givers_note("Ann, Bob and Cy", 2026)
+  })
+}
