@@ -1,4 +1,5 @@
 // These tests run the real main on a simulated machine.
+import random
 import server/scenarios {
   CommandResult, check_all_or_nothing, check_concurrent, read_file, run_command, write_file,
 }
@@ -1160,14 +1161,14 @@ test "a year that's too old doesn't make up for a missing one, and the draw goes
   })
 }
 
-fn notes_in(outcome: CommandResult) -> Text {
-  outcome.stderr.lines().filter(line => line.starts_with("note: ")).map(line => "{line}\n").join("")
-}
-
-// Runs each command on family.txt, and expects just these notes from all of them.
-fn expect_notes(notes: Str) {
+// Runs each command on family.txt, and expects just these notes, of those that have the words.
+fn expect_notes(notes: Str, about: Str = "note: ") {
   for command in ["check family.txt", "chances family.txt", "draw family.txt --out fresh", redraw] {
-    expect notes_in(run_command(command)) == notes
+    lines = run_command(command).stderr
+      .lines()
+      .filter(line => line.contains(about))
+      .map(line => "{line}\n")
+    expect lines.join("") == notes
   }
 }
 
@@ -1225,4 +1226,46 @@ test "a trial that leaves no legal draw gets that note too" with scenarios {
     outcome = run_command("check family.txt")
     expect outcome.exit_code == 1 and outcome.stderr == double_givers_note("Ann, Bob and Cy", 2026)
   })
+}
+
+// The first six are the family, and the others aren't. Each has two spellings.
+const spellings: List<[Text; 2]> = [
+  ["Gus", "GUS"],
+  ["O'Neil", "o’neil"],
+  ["Zo\u{eb}", "Zoe\u{308}"],
+  ["Mary Jo", "Mary\u{a0}Jo"],
+  ["Bob", "B\u{200b}ob"],
+  ["Ann", "ann"],
+  ["Hal", "HAL"],
+  ["D'Arcy", "D’Arcy"],
+]
+
+test "whatever the history, each remembered year's note has just those who gave to several" (
+  seed: u32,
+  count: u8,
+) with scenarios {
+  var rng = random.new(seed), history = ""
+  var recipients = Map<(Int, Int), Set<Int>>()
+  for _ in 0..count % 40 {
+    (year, pairing) = (2024 + rng.below(3), organizer.any_pairing(edit rng, spellings.size))
+    recipients.get_or_insert((year, pairing.giver), Set()).add(pairing.recipient)
+    for _ in 0..=rng.below(2) {
+      (from, to) = (spellings[pairing.giver], spellings[pairing.recipient])
+      history.add("{year}: {from[rng.below(2)]} -> {to[rng.below(2)]}\n")
+    }
+  }
+
+  names = spellings[..6].map(name => name[0])
+  var notes = ""
+  for year in [2025, 2026] {
+    var givers = List<Text>()
+    for giver, name in names {
+      if recipients.get((year, giver)) is some(all) and all.size >= 2 { givers.push(name) }
+    }
+
+    if not givers.is_empty() { notes.add(double_givers_note(listing(givers), year)) }
+  }
+
+  people = "year: 2027\nremember: 2\npeople: {names.join(", ")}\n{history}"
+  with_old_draw(people, this_record, () => expect_notes(notes, about: "gave more than once"))
 }
