@@ -37,6 +37,8 @@
     among themselves. It goes by the names and the exclusions, and never by the old gifts.
 19. If `remember:` is 2 or more, and a year that it reaches has no line at all, one note says how many
     such years there are, and gives the latest.
+20. Each remembered year in which a family member gives to two or more different names gets one note,
+    with just those givers, in the family's order. All of its lines still count.
 
 ## Other rules that a user would notice
 - Two people may draw each other.
@@ -66,6 +68,8 @@
   who gives but doesn't receive. A line counts even if the name at its other end is unknown.
 - A year that the family skipped, or that came before its first draw, counts as missing too. A year
   with any line doesn't, even if neither of its names is in the family.
+- The note of missing years follows the notes of names and missing gifts. Those of givers who gave more
+  than once come last, with the oldest year first.
 - A name with the word `and` between spaces, or any of `& ; ， 、`, is one person, since a couple may
   take part as one. A family member who has such a name gets a note.
 - A wish's control characters are the same as a name's, so they include a tab and the marks that change

@@ -126,6 +126,9 @@ Some slips of the hand get a note on standard error, and the command goes on:
   Names that are joined in another way, as in `Ann + Bob`, `Ann und Bob` or `Ann Bob`, get none.
 - `remember:` is 2 or more, and a year that it reaches has no line at all. One note says how many such
   years there are, and gives the latest. A record has just one year, so name each year's record.
+- In a remembered year, a family member gives to two or more different names, in the family or not.
+  That happens if `*/record.txt` takes in a trial or a replaced draw. Every line still counts, so leave
+  that record out. The same gift twice gets no note, in any spelling that matches.
 
 Files that are refused get only the error, and no notes.
 

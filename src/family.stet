@@ -21,6 +21,9 @@ pub type Side = from | to
 // Of the years that count, how many have no line at all, and the latest of those.
 pub data MissingYears { count: Int, latest: Int }
 
+// The members who give to two or more different names in one year, in the family's order.
+pub data DoubleGivers { year: Year, givers: List<Int> }
+
 pub data Family {
   year: Year,
   memory: Memory,
@@ -39,6 +42,8 @@ pub data Family {
   // The gifts that a remembered draw lacks, though it has that person on the other side.
   missing_gifts: List<Gift>,
   missing_years: MissingYears?,
+  // One for each remembered year that has any, oldest first.
+  double_givers: List<DoubleGivers>,
 } where 2 <= names.size <= max_people and wishes.size == names.size
 
 pub fn Family.size(self) -> Headcount { @names.size }
@@ -85,6 +90,7 @@ pub fn parse(sources: [Source]) -> Family {
   strangers = strangers_in(lines, roster, remembered)
   missing_gifts = gifts_missing_from(lines, roster, remembered)
   missing_years = years_missing_from(remembered, year, memory)
+  double_givers = double_givers_in(lines, roster, remembered)
   wishes = wishes_in(lines, roster)
   Family {
     year,
@@ -98,6 +104,7 @@ pub fn parse(sources: [Source]) -> Family {
     strangers,
     missing_gifts,
     missing_years,
+    double_givers,
   }
 }
 
@@ -220,6 +227,35 @@ fn years_missing_from(remembered: [Year], year: Year, memory: Memory) -> Missing
   while remembered.any(earlier => earlier == latest) { latest -= 1 }
   if year - latest > memory { return none }
   MissingYears { count: memory - remembered.size, latest }
+}
+
+// Returns the gifts from a member that have more than one recipient.
+fn doubled_gifts_in(lines: [Line], roster: Roster) -> Set<Gift> {
+  var first_recipients = Map<Gift, Text>(), doubled = Set<Gift>()
+  for line in lines {
+    :drew(year, giver, recipient) = line.entry else continue
+    person = roster.find(giver) else continue
+    gift = Gift { year, side: :from, person }
+    key = entries.name_key(recipient)
+    if first_recipients.get_or_insert(gift, key) != key { doubled.add(gift) }
+  }
+
+  doubled
+}
+
+fn double_givers_in(lines: [Line], roster: Roster, remembered: [Year]) -> List<DoubleGivers> {
+  doubled = doubled_gifts_in(lines, roster)
+  var list = List<DoubleGivers>()
+  for year in remembered {
+    var givers = List<Int>()
+    for person in 0..roster.names.size {
+      if doubled.has(Gift { year, side: :from, person }) { givers.push(person) }
+    }
+
+    if not givers.is_empty() { list.push(DoubleGivers { year, givers }) }
+  }
+
+  list
 }
 
 fn wishes_in(lines: [Line], roster: Roster) -> List<List<Text>> {

@@ -7,7 +7,7 @@ import unix { Stderr }
 import ./draws { Draws }
 import ./entries
 import ./exclusions { Pairing, Rules }
-import ./family { Family, Gift, MissingYears, OldDraw, Source }
+import ./family { DoubleGivers, Family, Gift, MissingYears, OldDraw, Source }
 import ./keeping { OldGift }
 import ./matching
 import ./papers { Paper }
@@ -105,6 +105,15 @@ fn give_notes(group: Family) {
     noted == group and group.missing_years == missing
   }
 
+  // Each year in which someone gave more than once gets a note, and no other does.
+  claim if succeeds {
+    every found in group.double_givers { note_double_givers(found: found) returned _ }
+  }
+
+  claim before note_double_givers(noted, found) {
+    noted == group and group.double_givers.has(found)
+  }
+
   claim if succeeds { no_warning_was_lost() }
 
   for name in group.strangers { note_stranger(name) }
@@ -116,6 +125,8 @@ fn give_notes(group: Family) {
   if group.memory >= 2 and group.missing_years is some(missing) {
     note_missing_years(group, missing)
   }
+
+  for found in group.double_givers { note_double_givers(group, found) }
 }
 
 fn print(text: Str) {
@@ -169,6 +180,14 @@ fn note_missing_years(group: Family, missing: MissingYears) {
   }
 
   print_warning(report.missing_years_note(group, missing))
+}
+
+fn note_double_givers(group: Family, found: DoubleGivers) {
+  claim if succeeds {
+    any print_warning(text) returned _ { text == report.double_givers_note(group, found) }
+  }
+
+  print_warning(report.double_givers_note(group, found))
 }
 
 fn warn(group: Family, pairing: Pairing) {

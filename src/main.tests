@@ -115,7 +115,10 @@ test "a mistyped earlier draw gets notes, but not for someone who may be new" wi
         There are 90 legal draws.
 
         """,
-      stderr: "note: 2026 has no gift from Cy. If a line is missing, a pairing could repeat.\n",
+      stderr: """
+        note: 2026 has no gift from Cy. If a line is missing, a pairing could repeat.
+        {double_givers_note("Bob", 2026)}
+        """,
     }
   })
 }

@@ -3,7 +3,7 @@
 import random { Rng }
 import ./entries { Memory, Year }
 import ./exclusions { Exclusion, Pairing }
-import ./family { Family, Gift, MissingYears, Origin, Source }
+import ./family { DoubleGivers, Family, Gift, MissingYears, Origin, Source }
 
 pub type FamilySize = Int where 2 <= it <= 20
 
@@ -192,6 +192,7 @@ fn meaning(
     strangers,
     missing_gifts: remembered.sorted().flat_map(earlier => gifts_missing(facts, size, earlier)),
     missing_years: missing.max().map(latest => MissingYears { count: missing.size, latest }),
+    double_givers: remembered.sorted().filter_map(earlier => double_givers(facts, size, earlier)),
   }
 }
 
@@ -207,4 +208,13 @@ fn gifts_missing(facts: [Fact], size: Int, year: Year) -> List<Gift> {
   }
 
   missing
+}
+
+fn double_givers(facts: [Fact], size: Int, year: Year) -> DoubleGivers? {
+  givers = List.filled_by(size, person => person).filter(giver => {
+    recipients = List.filled_by(size + 1, person => person)
+    recipients.count(recipient => facts.has(:drew(year, Pairing { giver, recipient }))) >= 2
+  })
+
+  if givers.is_empty() { none } else { DoubleGivers { year, givers } }
 }

@@ -6,7 +6,7 @@ import unicode
 import ./draws { Draws }
 import ./entries { Year }
 import ./exclusions { Exclusion, Pairing, Rules }
-import ./family { Family, Gift, MissingYears }
+import ./family { DoubleGivers, Family, Gift, MissingYears }
 import ./remedies { Remedy }
 
 // Joins items as in "Ann, Bob and Cy".
@@ -65,6 +65,11 @@ pub fn missing_gift_note(group: Family, gift: Gift) -> Text {
 
 pub fn missing_years_note(group: Family, missing: MissingYears) -> Text {
   "note: no draw was given for {missing.count} of the last {group.memory} years (the latest is {missing.latest}), so a pairing could repeat."
+}
+
+pub fn double_givers_note(group: Family, found: DoubleGivers) -> Text {
+  names = listing(found.givers.map(giver => group.names[giver]))
+  "note: {names} gave more than once in {found.year}. If that's from a trial or a replaced draw, leave that record out."
 }
 
 pub fn one_person_note(name: Str) -> Text {

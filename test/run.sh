@@ -90,7 +90,7 @@ expect_exit 3 sh -c '"$0" draw three --out unwarned 2> /dev/full' "$PROGRAM"
 crowd 6 > six
 expect_exit 0 sh -c '"$0" draw six --out quiet 2> /dev/full' "$PROGRAM"
 for lines in '2026: P1 -> P22\n2026: P22 -> P1' '2026: P1 -> P2' 'people: Ann and Bob' \
-  'remember: 2'; do
+  'remember: 2' '2026: P1 -> P2\n2026: P2 -> P1\n2026: P1 -> P3\n2026: P3 -> P1'; do
   printf '%b\n' "$lines" > doubtful
   expect_exit 3 sh -c '"$0" draw six doubtful --out unwarned 2> /dev/full' "$PROGRAM"
   [ ! -e unwarned ]
