@@ -840,6 +840,8 @@ test "every command refuses a wrong wish, with its file and line" with scenarios
       ("wish: Hal: a radio", "Hal isn't on any household: or people: line"),
       ("wish: Ann a scarf", incomplete),
       ("wish: Ann:   ", incomplete),
+      ("wish: Bob: \u{200b}", incomplete),
+      ("wish: Bob: \u{200b} \u{2060}", incomplete),
       ("wish: Ann: a \u{1b}[31mred scarf", control),
     ] {
       write_file("family.txt", "{wishers}{line}\n")
