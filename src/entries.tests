@@ -105,6 +105,21 @@ test "a wish needs a name and some text" {
   expect parse(each("wish", "wish Ann: a scarf", "wish # Ann: a scarf")) fails :unknown_line
 }
 
+test "whatever would be a missing name is an empty wish, but spoils no wish that has more" {
+  for code in 0..0xe1000 {
+    char = Char.of(u32(code)) else continue
+    if not (char.is_space() or unicode.is_default_ignorable(char)) { continue }
+    if char == '\n' or is_line_break(char) { continue }
+    for blank in ["{char}", "\u{200b}{char} {char}\u{2060}"] {
+      expect parse("people: {blank}") fails :missing_name
+      expect parse("wish: Ann: {blank}") fails :bad_wish
+      if not char.is_unsafe_to_print() {
+        expect parse("wish: Ann: {blank}x") == :wish("Ann", unicode.trim("{blank}x"))
+      }
+    }
+  }
+}
+
 test "a wish can't have a control character" {
   for code in 0..=0x9f {
     char = Char(u8(code))
