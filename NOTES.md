@@ -74,7 +74,8 @@
   take part as one. A family member who has such a name gets a note.
 - A wish's control characters are the same as a name's, so they include a tab and the marks that change
   the direction of text. An unusual line break in the middle of a `wish:` line gets that error too.
-  Tabs around a wish count as spaces.
+  Tabs around a wish count as spaces. A wish of only spaces and invisible characters is refused as
+  empty, even if some of them are tabs or those marks.
 - A wish whose name is missing or has a forbidden sign gets the same error as a `never:` line. A `#` in
   that name starts no comment, so the error is that the name isn't in the family.
 - A wish that's given twice is on the slip twice.

@@ -46,8 +46,8 @@ In a draw or a redraw, whoever draws Ann gets her wishes in that order:
     Ann would like: Dune #2, in paperback
 
 The name ends at the second colon, and the wish is all the rest of the line, which has no comment. A
-wish is refused if it's empty, has a control character or is for someone who isn't in the family. So
-when someone drops out, remove their wishes too.
+wish is refused if it has nothing but spaces and invisible characters, has a control character or is for
+someone who isn't in the family. So when someone drops out, remove their wishes too.
 
 Wishes aren't printed, aren't in the record, and have no effect on the draw. Slips are padded with
 spaces to fit the longest list, so their sizes don't show who has it. A redraw's "same" or "changed"

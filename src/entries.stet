@@ -96,15 +96,19 @@ fn parse_pairing(text: Str) -> (Text, Text) {
 fn parse_wish(text: Str) -> Entry {
   (name, some(rest)) = text.cut(':') else fail Mistake.bad_wish
   wish = unicode.trim(rest)
-  if wish.is_empty() { fail Mistake.bad_wish }
+  if looks_blank(wish) { fail Mistake.bad_wish }
   if wish.chars.any(char => char.is_unsafe_to_print()) { fail Mistake.control_in_wish }
   :wish(parse_name(name), wish)
+}
+
+fn looks_blank(text: Str) -> Bool {
+  text.chars.all(char => char.is_space() or unicode.is_default_ignorable(char))
 }
 
 // A name has to be safe to print, to name a slip's file, and to read back from a draw's record.
 fn parse_name(text: Str) -> Text {
   name = unicode.trim(text)
-  if name_key(name).is_empty() { fail Mistake.missing_name }
+  if looks_blank(name) { fail Mistake.missing_name }
   if name.starts_with(".") { fail Mistake.bad_name }
   for char in name.chars {
     if char.is_unsafe_to_print() or char is ',' | ':' | '/' | '\\' | '<' | '>' {
