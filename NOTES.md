@@ -1,8 +1,6 @@
 # Notes
 
 ## Open questions
-- **Should the error for an unknown line list `wish:`?** It lists the other kinds of line. It's left as
-  it was, since files with no wishes have to give just what they did before.
 - **Should newcomers be warned of when the others can't draw without them?** If Ann and Bob become a
   household as Xi and Yo join, Xi and Yo could draw each other, but no whole draw has that. They get the
   warning, which asks only about those who joined, and is printed even if an old gift is now excluded.

@@ -17,7 +17,7 @@ pub type Entry =
   | wish(name: Text, wish: Text)
 
 pub table Mistake | message: Str {
-  unknown_line    | "expected a line that starts with year:, household:, people:, never:, remember: or an earlier year, such as 2026:"
+  unknown_line    | "expected a line that starts with year:, household:, people:, never:, remember:, wish: or an earlier year, such as 2026:"
   bad_year        | "expected a year, such as 2027"
   bad_memory      | "expected a number of years, 1 or more"
   bad_pairing     | "expected a giver and a recipient, as in Ann -> Bob"

@@ -858,6 +858,16 @@ test "every command refuses a wrong wish, with its file and line" with scenarios
   })
 }
 
+test "the error for an unknown line lists every kind of line" with scenarios {
+  with_tool(() => {
+    write_file("family.txt", "year: 2027\npeople: Ann, Bob, Cy, Dee\nwishes: Bob: a hat\n")
+    expect run_command("check family.txt") == CommandResult {
+      exit_code: 2,
+      stderr: "giftdraw: family.txt:3: expected a line that starts with year:, household:, people:, never:, remember:, wish: or an earlier year, such as 2026:\n",
+    }
+  })
+}
+
 test "a record that has a wish isn't a whole draw" with scenarios {
   gifts = "2027: Ann -> Dee\n2027: Bob -> Eve\n2027: Dee -> Bob\n2027: Eve -> Ann\n"
   with_old_draw(wishers, "{gifts}wish: Ann: a scarf\n", () => {
