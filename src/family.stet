@@ -231,8 +231,19 @@ fn years_missing_from(remembered: [Year], year: Year, memory: Memory) -> Missing
 
 // Returns the gifts from a member that have more than one recipient.
 fn doubled_gifts_in(lines: [Line], roster: Roster) -> Set<Gift> {
+  claim every gift: Gift {
+    result.has(gift)
+      == (gift.side is :from and gives_twice(lines, roster.names, gift.year, gift.person))
+  }
+
   var first_recipients = Map<Gift, Text>(), doubled = Set<Gift>()
-  for line in lines {
+  for at, line in lines {
+    invariant has_first_recipients(first_recipients, lines[..at], roster.names)
+    invariant every gift: Gift {
+      doubled.has(gift)
+        == (gift.side is :from and gives_twice(lines[..at], roster.names, gift.year, gift.person))
+    }
+
     :drew(year, giver, recipient) = line.entry else continue
     person = roster.find(giver) else continue
     gift = Gift { year, side: :from, person }
@@ -244,11 +255,18 @@ fn doubled_gifts_in(lines: [Line], roster: Roster) -> Set<Gift> {
 }
 
 fn double_givers_in(lines: [Line], roster: Roster, remembered: [Year]) -> List<DoubleGivers> {
+  claim are_the_double_givers(result, lines, roster.names, remembered)
+
   doubled = doubled_gifts_in(lines, roster)
   var list = List<DoubleGivers>()
-  for year in remembered {
+  for at, year in remembered {
+    invariant are_the_double_givers(list, lines, roster.names, remembered[..at])
+
     var givers = List<Int>()
     for person in 0..roster.names.size {
+      invariant givers
+        == range_list(0, person).filter(each => gives_twice(lines, roster.names, year, each))
+
       if doubled.has(Gift { year, side: :from, person }) { givers.push(person) }
     }
 

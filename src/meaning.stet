@@ -11,6 +11,7 @@ spec fn is_described_by(group: Family, lines: [Line]) -> Bool {
     and invents_nothing(group.exclusions, lines, group.names, group.remembered)
     and notes_strangers(group.strangers, lines, group.names, group.remembered)
     and are_the_missing_gifts(group.missing_gifts, lines, group.names, group.remembered)
+    and are_the_double_givers(group.double_givers, lines, group.names, group.remembered)
 }
 
 spec fn are_the_recent_years(remembered: [Year], lines: [Line], year: Year) -> Bool {
@@ -90,6 +91,43 @@ spec fn are_the_missing_gifts(
   every gift: Gift {
     missing.has(gift) == (remembered.has(gift.year) and lacks_gift(lines, names, gift))
   }
+}
+
+// Two lines of that year have the person as their giver, and different names as their recipients.
+spec fn gives_twice(lines: [Line], names: [Text], year: Int, person: Int) -> Bool {
+  any one in lines {
+    is_gift_from(one, names, year, person) and any other in lines {
+      is_gift_from(other, names, year, person) and recipient_key(one) != recipient_key(other)
+    }
+  }
+}
+
+spec fn is_gift_from(line: Line, names: [Text], year: Int, person: Int) -> Bool {
+  line.entry is :drew(drawn_in, giver, _) and drawn_in == year and is_named(names, person, giver)
+}
+
+// The list has the remembered years in which someone gives twice, each with just those who do.
+spec fn are_the_double_givers(
+  list: [DoubleGivers],
+  lines: [Line],
+  names: [Text],
+  remembered: [Year],
+) -> Bool {
+  opaque
+
+  (every found in list {
+    remembered.has(found.year)
+      and found.givers.size > 0
+      and found.givers
+        == range_list(0, names.size).filter(person => gives_twice(lines, names, found.year, person))
+  })
+    and every year in remembered {
+      every person in 0..names.size {
+        if gives_twice(lines, names, year, person) {
+          any found in list { found.year == year }
+        }
+      }
+    }
 }
 
 spec fn wish_on(line: Line, names: [Text], person: Int) -> Text? {

@@ -24,3 +24,17 @@ spec fn has_the_gifts(recipients: Map<Text, Text>, lines: [Line]) -> Bool {
   (every line in lines { recipients.get(giver_key(line)) == recipient_key(line) })
     and every giver, _ in recipients { gives(lines, giver) }
 }
+
+// The map has each gift from a member that's in the lines, with one of the names that it went to.
+spec fn has_first_recipients(recipients: Map<Gift, Text>, lines: [Line], names: [Text]) -> Bool {
+  every gift: Gift {
+    if recipients.get(gift) is some(key) {
+      any line in lines {
+        is_gift_from(line, names, gift.year, gift.person) and recipient_key(line) == key
+      }
+    } else {
+      gift.side is :to
+        or not any line in lines { is_gift_from(line, names, gift.year, gift.person) }
+    }
+  }
+}
