@@ -223,9 +223,19 @@ fn gifts_missing_from(lines: [Line], roster: Roster, remembered: [Year]) -> List
 
 // A memory may be any number of years, so this doesn't list them.
 fn years_missing_from(remembered: [Year], year: Year, memory: Memory) -> MissingYears? {
+  proved require remembered.all_distinct(earlier => earlier)
+  proved require every earlier in remembered { year - memory <= earlier < year }
+  claim are_the_missing_years(result, remembered, year, memory)
+
   var latest = year - 1
-  while remembered.any(earlier => earlier == latest) { latest -= 1 }
+  while remembered.any(earlier => earlier == latest) {
+    invariant latest < year and every later in latest + 1..year { is_among(remembered, later) }
+
+    latest -= 1
+  }
+
   if year - latest > memory { return none }
+  proof the_other_years_are_missing(remembered, year - memory, year)
   MissingYears { count: memory - remembered.size, latest }
 }
 
@@ -337,9 +347,7 @@ fn this_year(lines: [Line]) -> Year {
 }
 
 fn years_to_remember(lines: [Line]) -> Memory {
-  claim if succeeds {
-    every years_ago: Memory { reaches_back(lines, years_ago) == (years_ago <= result) }
-  }
+  claim if succeeds { is_the_memory(result, lines) }
 
   var found: Memory? = none
   for line in lines {
@@ -359,6 +367,8 @@ fn earlier_years(lines: [Line], year: Year) -> List<Year> {
   claim if succeeds {
     every earlier in result { earlier < year }
   }
+
+  claim if succeeds { result.all_distinct(earlier => earlier) }
 
   var years = Set<Year>()
   for at, line in lines {

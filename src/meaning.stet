@@ -7,6 +7,8 @@ spec fn is_described_by(group: Family, lines: [Line]) -> Bool {
     and are_all_different(group.names)
     and are_the_wishes(group.wishes, lines, group.names)
     and are_the_recent_years(group.remembered, lines, group.year)
+    and is_the_memory(group.memory, lines)
+    and are_the_missing_years(group.missing_years, group.remembered, group.year, group.memory)
     and loses_nothing(group.exclusions, lines, group.names, group.remembered)
     and invents_nothing(group.exclusions, lines, group.names, group.remembered)
     and notes_strangers(group.strangers, lines, group.names, group.remembered)
@@ -19,6 +21,34 @@ spec fn are_the_recent_years(remembered: [Year], lines: [Line], year: Year) -> B
     remembered.has(earlier)
       == (has_draw_from(lines, earlier) and reaches_back(lines, year - earlier))
   }
+}
+
+spec fn is_the_memory(memory: Int, lines: [Line]) -> Bool {
+  every years_ago: Memory { reaches_back(lines, years_ago) == (years_ago <= memory) }
+}
+
+// This takes any number, since a memory can reach back past the first year that has four digits.
+spec fn is_among(years: [Year], year: Int) -> Bool {
+  any each in years { each == year }
+}
+
+spec fn missing_count(remembered: [Year], from: Int, to: Int) -> Int {
+  range_list(from, to).count(year => not is_among(remembered, year))
+}
+
+spec fn are_the_missing_years(
+  missing: MissingYears?,
+  remembered: [Year],
+  year: Year,
+  memory: Int,
+) -> Bool {
+  opaque
+
+  found = missing else return every earlier in year - memory..year { is_among(remembered, earlier) }
+  found.count == missing_count(remembered, year - memory, year)
+    and year - memory <= found.latest < year
+    and not is_among(remembered, found.latest)
+    and every later in found.latest + 1..year { is_among(remembered, later) }
 }
 
 // Each line that's in force has its exclusion.

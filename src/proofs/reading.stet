@@ -38,3 +38,20 @@ spec fn has_first_recipients(recipients: Map<Gift, Text>, lines: [Line], names: 
     }
   }
 }
+
+// Each of these years takes up one of the range's.
+proof fn the_other_years_are_missing(years: [Year], from: Int, to: Int) {
+  require from <= to, years.all_distinct(year => year), every year in years { from <= year < to }
+  claim missing_count(years, from, to) == to - from - years.size
+
+  if years.last() is some(last) {
+    spec rest = years[..years.size - 1]
+    the_other_years_are_missing(rest, from, to)
+    count_differs_at(
+      range_list(from, to),
+      last - from,
+      year => not is_among(years, year),
+      year => not is_among(rest, year),
+    )
+  }
+}
