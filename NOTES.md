@@ -95,8 +95,8 @@
 - Those who left are printed in the order of the record's givers, and aren't sorted.
 - With no legal draw, `redraw` gives the notes and the advice, and none of its warnings, since
   nothing is redrawn.
-- The redraw's usual warning speaks only of those who left or have a new recipient. README.md explains what
-  others may work out.
+- The redraw's usual warning speaks only of those who left or have a new recipient. README.md
+  explains what others may work out.
 - Someone whose recipient left is told that theirs changed.
 - Control characters in a file's or a folder's name are printed as escapes, such as `\x1b`. A tab is
   left as it is, as in an error about a line.

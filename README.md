@@ -174,10 +174,10 @@ Within those limits:
   more and reaches a year with no line. Its count and its latest year are exact. A remembered year gets
   the note of giving more than once exactly when a family member gives to two different names in it, and
   that note has just those givers, in order. That each year gets only one is only tested.
-- **A redraw's warnings.** It warns that a pairing could repeat exactly when it was given no line from
-  last year, directly after the warning that it's less secret. Its last warning names those who joined
-  exactly when nobody left and they could legally draw among themselves. Picking out their exclusions
-  from the family's, by their names, is only tested.
+- **A redraw's warnings.** A redraw that goes ahead warns that a pairing could repeat exactly when it
+  was given no line from last year, directly after the warning that it's less secret. It ends with the
+  warning about those who joined exactly when nobody left and they could legally draw among themselves.
+  Picking them out of the family by their names, to ask that, is only tested.
 - **No warning is lost.** Every warning and note goes to standard error before a draw is picked or a
   command succeeds. If one can't be written, the run fails and saves nothing.
 - **The advice.** A family with no draw always gets at least one option, including every exclusion
@@ -196,7 +196,8 @@ Within those limits:
   givers alone.
 - **The redraw.** It's legal, and no legal draw keeps more of the old gifts. It's one choice among all
   the draws that keep as many, each counted once, and the search for those always ends. The warning
-  that a redraw is less secret, and any after it, come before that choice. The new record has the draw's ordinary number.
+  that a redraw is less secret, and any after it, come before that choice. The new record has the
+  draw's ordinary number.
 - **A redraw's slips.** Each says truly whether its giver's recipient differs from the one in the
   record given to `--from`, and a newcomer's says to throw away any earlier slip for this year. That
   record has to be the latest, and nothing checks that it is. A slip has just the new recipient's
@@ -221,7 +222,8 @@ every order, for up to 6. Fixed cases go up to 20. These are only tested too:
 - That neither what `draw` prints nor the record's size depends on which draw was picked.
 - That what `redraw` prints, its exit code and its record's size don't depend on who drew whom, before
   or after, and that the old record is left as it was.
-- That whoever comes and goes, someone who does as their slips say is left with one recipient.
+- That whoever comes and goes, someone who does as their slips say is left with one recipient, so
+  long as each redraw starts from the latest record.
 - That the folder is private, is saved whole or not at all, and never replaces another.
 
 Overflow and indexes are checked as the program runs, wherever they aren't proved safe.
