@@ -1,4 +1,5 @@
 import ./exclusions { Exclusion, Headcount }
+import ./helpers { barred }
 import ./model { Sample }
 
 fn draws_of(size: Headcount, list: [Exclusion]) -> Draws { Draws.of(Rules.of(size, list)) }
@@ -63,8 +64,6 @@ test "each pairing's tally matches the model's" (sample: Sample) {
     }
   }
 }
-
-fn barred(giver: Int, recipient: Int) -> Exclusion { :barred(Pairing { giver, recipient }) }
 
 test "a pairing can be forced though its giver and its recipient both have other choices" {
   // 0 and 1 can only draw 2 and 3, which leaves 4 with just 5.

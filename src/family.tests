@@ -1,28 +1,23 @@
 import unicode
+import ./helpers { barred, family_of, repeat }
 import ./organizer { FamilySize }
 
-fn read(text: Str) -> Family { parse([Source { name: "f", text }]) }
-
 fn refusal(text: Str) -> Text {
-  _ = read(text) catch problem { return problem.message }
+  _ = family_of(text) catch problem { return problem.message }
   "accepted"
-}
-
-fn repeat(year: Int, giver: Int, recipient: Int) -> Exclusion {
-  :repeat(year, Pairing { giver, recipient })
 }
 
 const three: Str = "year: 2027\npeople: Ann, Bob, Cy\n"
 
 test "people are numbered as they're listed, and may be named before that" {
-  family = read("never: cy -> ANN\nhousehold: Ann, Bob\npeople: Cy\nyear: 2027")
+  family = family_of("never: cy -> ANN\nhousehold: Ann, Bob\npeople: Cy\nyear: 2027")
   expect family.year == 2027
   expect family.names == ["Ann", "Bob", "Cy"]
-  expect family.exclusions == [:barred(Pairing { giver: 2, recipient: 0 }), :household([0, 1])]
+  expect family.exclusions == [barred(2, 0), :household([0, 1])]
 }
 
 test "only last year's draw is remembered, wherever it's listed" {
-  family = read("{three}2024: Ann -> Bob\n2026: Bob -> Cy\n2025: Cy -> Ann")
+  family = family_of("{three}2024: Ann -> Bob\n2026: Bob -> Cy\n2025: Cy -> Ann")
   expect family.remembered == [2026]
   expect family.forgotten == [2024, 2025]
   expect family.exclusions == [repeat(2026, 1, 2)]
@@ -30,36 +25,37 @@ test "only last year's draw is remembered, wherever it's listed" {
 
 test "remember: counts years, even those that had no draw" {
   history = "2019: Ann -> Bob\n2025: Bob -> Cy\n2022: Cy -> Ann\n"
-  expect read("{three}{history}").remembered.is_empty()
-  expect read("{three}{history}remember: 4").remembered == [2025]
-  expect read("{three}{history}remember: 5").exclusions == [repeat(2025, 1, 2), repeat(2022, 2, 0)]
-  expect read("{three}{history}remember: 9223372036854775807").remembered == [2019, 2022, 2025]
+  expect family_of("{three}{history}").remembered.is_empty()
+  expect family_of("{three}{history}remember: 4").remembered == [2025]
+  expect family_of("{three}{history}remember: 5").exclusions
+    == [repeat(2025, 1, 2), repeat(2022, 2, 0)]
+  expect family_of("{three}{history}remember: 9223372036854775807").remembered == [2019, 2022, 2025]
 }
 
 test "missing years are counted however far back remember: reaches" {
-  expect read("{three}remember: 9223372036854775807\n2026: Ann -> Bob").missing_years
+  expect family_of("{three}remember: 9223372036854775807\n2026: Ann -> Bob").missing_years
     == MissingYears { count: 9223372036854775806, latest: 2025 }
-  expect read("year: 1001\npeople: Ann, Bob\nremember: 2\n1000: Ann -> Bob").missing_years
+  expect family_of("year: 1001\npeople: Ann, Bob\nremember: 2\n1000: Ann -> Bob").missing_years
     == MissingYears { count: 1, latest: 999 }
 }
 
 test "a year isn't missing if it has any line, even one between strangers" {
-  expect read("{three}remember: 2\n2026: Ann -> Bob\n2025: Dee -> Eve").missing_years is none
+  expect family_of("{three}remember: 2\n2026: Ann -> Bob\n2025: Dee -> Eve").missing_years is none
 }
 
 test "a line that's repeated is one exclusion" {
-  expect read("{three}2026: Ann -> Bob\n2026: ann -> bob").exclusions == [repeat(2026, 0, 1)]
+  expect family_of("{three}2026: Ann -> Bob\n2026: ann -> bob").exclusions == [repeat(2026, 0, 1)]
 }
 
 test "a stranger in a remembered draw is noted" {
-  family = read("{three}2026: Ann -> Dee\n2026: Dee -> Bobb\n2025: Eve -> Ann")
+  family = family_of("{three}2026: Ann -> Dee\n2026: Dee -> Bobb\n2025: Eve -> Ann")
   expect family.strangers == ["Dee", "Bobb"]
   expect family.exclusions.is_empty()
 }
 
 test "each remembered year is searched for missing gifts by itself, and no older one is" {
   history = "2026: Bob -> Ann\n2025: ann -> Bob\n2024: Cy -> Ann\nnever: Ann -> Cy"
-  expect read("{three}remember: 2\n{history}").missing_gifts == [
+  expect family_of("{three}remember: 2\n{history}").missing_gifts == [
     Gift { year: 2025, side: :to, person: 0 },
     Gift { year: 2025, side: :from, person: 1 },
     Gift { year: 2026, side: :from, person: 0 },
@@ -68,20 +64,20 @@ test "each remembered year is searched for missing gifts by itself, and no older
 }
 
 test "a gift from or to a stranger isn't missing" {
-  expect read("{three}2026: Ann -> Dee\n2026: Eve -> Ann").missing_gifts.is_empty()
+  expect family_of("{three}2026: Ann -> Dee\n2026: Eve -> Ann").missing_gifts.is_empty()
 }
 
 test "an accent matches however it was typed" {
-  expect read("year: 2027\npeople: Zo\u{eb}, Al\n2026: Zoe\u{308} -> Al").exclusions
+  expect family_of("year: 2027\npeople: Zo\u{eb}, Al\n2026: Zoe\u{308} -> Al").exclusions
     == [repeat(2026, 0, 1)]
 }
 
 test "a curly apostrophe doesn't let last year's pairing repeat" {
-  expect read("{three}people: O'Neil\n2026: Ann -> O’Neil").exclusions == [repeat(2026, 0, 3)]
+  expect family_of("{three}people: O'Neil\n2026: Ann -> O’Neil").exclusions == [repeat(2026, 0, 3)]
 }
 
 test "a name that was pasted with a no-break or zero-width space is the same person" {
-  expect read("{three}people: Mary Jo\n2026: Mary\u{a0}Jo -> Ann").exclusions
+  expect family_of("{three}people: Mary Jo\n2026: Mary\u{a0}Jo -> Ann").exclusions
     == [repeat(2026, 3, 0)]
   expect refusal("{three}people: Ann\u{200b}").contains("is listed twice")
   expect refusal("{three}people: Dee,\u{200b}") == "f:3: a name is missing"
@@ -95,8 +91,8 @@ fn expect_is_mary_jo(name: Str) {
     return
   }
 
-  expect read("{listed}2026: Ann -> {name}").exclusions == [repeat(2026, 0, 3)]
-  expect read("{three}people: {name}\n2026: Ann -> Mary Jo").exclusions == [repeat(2026, 0, 3)]
+  expect family_of("{listed}2026: Ann -> {name}").exclusions == [repeat(2026, 0, 3)]
+  expect family_of("{three}people: {name}\n2026: Ann -> Mary Jo").exclusions == [repeat(2026, 0, 3)]
   expect refusal("{listed}people: {name}").contains("is listed twice")
 }
 
@@ -122,16 +118,15 @@ test "whichever apostrophes a name is typed with, every kind of line means the s
   }
 
   start = "{three}people: {listed}\n"
-  family = read("{start}2026: Ann -> {typed}\n2026: {typed} -> Bob\nnever: Cy -> {typed}")
+  family = family_of("{start}2026: Ann -> {typed}\n2026: {typed} -> Bob\nnever: Cy -> {typed}")
   expect family.names[3] == listed.trim()
-  expect family.exclusions
-    == [repeat(2026, 0, 3), repeat(2026, 3, 1), :barred(Pairing { giver: 2, recipient: 3 })]
+  expect family.exclusions == [repeat(2026, 0, 3), repeat(2026, 3, 1), barred(2, 3)]
   expect refusal("{start}household: {typed}").contains("is listed twice")
 }
 
 test "names that look different are different people, and keep their spelling" {
   names: List<Text> = ["Jo Ann", "Joann", "Jo’ann", "Zoe", "Zo\u{eb}", "علی\u{200c}رضا"]
-  expect read("year: 2027\npeople: {names.join(", ")}").names == names
+  expect family_of("year: 2027\npeople: {names.join(", ")}").names == names
 }
 
 test "several files are read as one, even from Windows" {
@@ -199,14 +194,14 @@ test "a family has from two to twenty people" {
 
 test "only a member's name, as it's listed, has to fit in 251 bytes" {
   longest = "O'{"n".repeat(249)}"
-  expect read("{three}people:  {longest}  # a comment").names[3] == longest
+  expect family_of("{three}people:  {longest}  # a comment").names[3] == longest
   expect refusal("{three}{each("people", "household")}: Dee, {longest}n")
     == "f:3: a name is too long. It can have at most 251 bytes"
 
   respelled = longest.replace("'", "’")
-  expect read("{three}people: {longest}\n2026: Ann -> {respelled}").exclusions
+  expect family_of("{three}people: {longest}\n2026: Ann -> {respelled}").exclusions
     == [repeat(2026, 0, 3)]
-  expect read("{three}2026: Ann -> {longest}n").strangers == ["{longest}n"]
+  expect family_of("{three}2026: Ann -> {longest}n").strangers == ["{longest}n"]
 }
 
 test "a damaged file is read or refused, and never crashes" (position: u16, damage: Text) {
@@ -215,7 +210,9 @@ test "a damaged file is read or refused, and never crashes" (position: u16, dama
   _ = refusal("{text[..at]}{damage}{text[at + 1..]}")
 }
 
-fn old_draw_of(text: Str) -> OldDraw { parse_old_draw(Source { name: "r", text }, read(three)) }
+fn old_draw_of(text: Str) -> OldDraw {
+  parse_old_draw(Source { name: "r", text }, family_of(three))
+}
 
 fn record_refusal(text: Str) -> Text {
   _ = old_draw_of(text) catch problem { return problem.message }

@@ -1,18 +1,13 @@
 import random
 import ./draws { Draws }
-import ./exclusions { Exclusion, Pairing }
+import ./exclusions { Exclusion }
+import ./helpers { barred, old_gifts_of }
 import ./model { Sample }
 import ./organizer { FamilySize, shuffled }
 
-fn barred(giver: Int, recipient: Int) -> Exclusion { :barred(Pairing { giver, recipient }) }
-
 // A recipient past the family's size has left.
 fn redraws(size: Int, list: [Exclusion], before: [Int]) -> List<List<Int>> {
-  old_gifts = before[..size].map(last => {
-    if last < size { OldGift.to_member(last) } else { OldGift.to_leaver }
-  })
-
-  best = Draws.of(narrow(Rules.of(size, list), old_gifts))
+  best = Draws.of(narrow(Rules.of(size, list), old_gifts_of(size, before)))
   List.filled_by(best.count(), at => best.pick(at + 1))
 }
 
@@ -80,6 +75,6 @@ test "they're the model's at each step, as exclusions are added until there's no
 test "a family of any size is left with a draw" (seed: u32, size: FamilySize, order: u32) {
   rules = organizer.make_up(seed, size, max_pairings: size * size).meant.rules()
   if matching.any_draw(rules) is none { return }
-  old_gifts = shuffled(size, order).map(last => OldGift.to_member(last))
+  old_gifts = old_gifts_of(size, shuffled(size, order))
   expect matching.any_draw(narrow(rules, old_gifts)) is not none
 }

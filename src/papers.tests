@@ -1,11 +1,9 @@
 import ./draws { Draws }
-import ./exclusions { Exclusion, Pairing }
 import ./family { Source }
+import ./helpers { family_of, old_gifts_of, repeat }
 import ./organizer { FamilySize, shuffled }
 
 const people: Str = "people: Al, Zoë, Mary-Jo O'Neil, 李雷, Bartholomew\n"
-
-fn family_of(text: Str) -> Family { family.parse([Source { name: "f", text }]) }
 
 fn sample() -> Family { family_of("year: 2027\n{people}") }
 
@@ -42,8 +40,7 @@ test "next year, the record excludes just the pairings that were drawn" {
   draw = Draws.of(sample().rules()).pick(number)
   next = family_of("year: 2028\n{people}{papers_of(number)[5].text}")
   expect next.strangers.is_empty() and next.missing_gifts.is_empty()
-  expect next.exclusions
-    == List.filled_by(5, giver => Exclusion.repeat(2027, Pairing { giver, recipient: draw[giver] }))
+  expect next.exclusions == List.filled_by(5, giver => repeat(2027, giver, draw[giver]))
 }
 
 // Passes the record in with next year's file, which lists the same people in the opposite order.
@@ -55,9 +52,8 @@ fn expect_record_reads_back(group: Family, draw: [Int]) {
   ])
   last = draw.size - 1
   expect next.strangers.is_empty() and next.missing_gifts.is_empty()
-  expect next.exclusions == List.filled_by(draw.size, giver => {
-    Exclusion.repeat(group.year, Pairing { giver: last - giver, recipient: last - draw[giver] })
-  })
+  expect next.exclusions
+    == List.filled_by(draw.size, giver => repeat(group.year, last - giver, last - draw[giver]))
 }
 
 test "any family's record reads back next year" (seed: u32, size: FamilySize, order: u32) {
@@ -101,11 +97,8 @@ test "no redraw's file sizes depend on either draw, or on whose gift changed" (
   after: u16,
 ) {
   group = organizer.make_up(seed, size, max_pairings: 0).meant
-  same = shuffled(size, 0).map(last => OldGift.to_member(last))
-  old_gifts = shuffled(size + 1, before)[..size].map(last => {
-    if last < size { OldGift.to_member(last) } else { OldGift.to_leaver }
-  })
-
+  same = old_gifts_of(size, shuffled(size, 0))
+  old_gifts = old_gifts_of(size, shuffled(size + 1, before))
   one = for_redraw(group, shuffled(size, 0), 1, 100_000, same)
   other = for_redraw(group, shuffled(size, after), Int(after) + 1, 100_000, old_gifts)
   expect one.map(paper => (paper.path, paper.text.size))

@@ -1,13 +1,8 @@
-import ./exclusions { Pairing }
+import ./helpers { barred, repeat }
 import ./model { Sample }
 
-fn barred(giver: Int, recipient: Int) -> Exclusion { :barred(Pairing { giver, recipient }) }
-
 fn year_of(year: Int, draw: [Int]) -> List<Exclusion> {
-  List.filled_by(draw.size, giver => Exclusion.repeat(year, Pairing {
-    giver,
-    recipient: draw[giver],
-  }))
+  List.filled_by(draw.size, giver => repeat(year, giver, draw[giver]))
 }
 
 test "a household that's too large is the one to relax" {

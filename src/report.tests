@@ -1,5 +1,6 @@
 import random
 import ./family { Source }
+import ./helpers { family_of }
 import ./model
 import ./organizer
 
@@ -76,11 +77,7 @@ test "among sixteen, each person's printed chances of giving and of receiving ad
   }
 }
 
-fn family_of(lines: [Text]) -> Family {
-  family.parse([Source { name: "f", text: lines.join("\n") }])
-}
-
-fn count_for(lines: [Text]) -> Int { Draws.of(family_of(lines).rules()).count() }
+fn count_for(lines: [Text]) -> Int { Draws.of(family_of(lines.join("\n")).rules()).count() }
 
 // Edits the lines as an organizer would, going only by the words of the advice.
 fn following(lines: [Text], option: Str) -> List<Text> {
@@ -104,13 +101,13 @@ fn loss(option: Str) -> Int {
 
 // Each option leads to the draws and the lost secrets that it says, and the best comes first.
 fn expect_advice_works(lines: [Text]) {
-  group = family_of(lines)
+  group = family_of(lines.join("\n"))
   text = advice(group, remedies.find(group.size(), group.exclusions))
   options = text.split_text("Option ").list()
   expect options.size > 1
   var ranks = List<(Int, Int)>()
   for index, option in options[1..] {
-    all = model.all_draws(group.size(), family_of(following(lines, option)).exclusions)
+    all = model.all_draws(group.size(), family_of(following(lines, option).join("\n")).exclusions)
     forced = model.forced_count(all)
     secrecy = match forced {
       0 => "no pairing is forced"
@@ -215,13 +212,8 @@ test "editing just the lines that an option points to allows its draws, however 
 }
 
 test "the summary says when last year is missing, and which draws are too old" {
-  group = family_of([
-    "year: 2027",
-    "remember: 2",
-    "people: Ann, Bob, Cy",
-    "2025: Ann -> Bob",
-    "2024: Ann -> Cy",
-  ])
+  group =
+    family_of("year: 2027\nremember: 2\npeople: Ann, Bob, Cy\n2025: Ann -> Bob\n2024: Ann -> Cy")
   expect summary(group, 1) == """
     3 people in 2027: Ann, Bob and Cy.
     No draw from last year was given.

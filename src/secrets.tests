@@ -1,13 +1,12 @@
 import random
-import ./exclusions { Exclusion, Pairing }
+import ./exclusions { Exclusion }
+import ./helpers { barred }
 import ./model { Sample }
 import ./organizer
 
 fn all_revealed(rules: Rules) -> List<List<Int>> {
   List.filled_by(rules.size, giver => revealed_to(rules, giver))
 }
-
-fn barred(giver: Int, recipient: Int) -> Exclusion { :barred(Pairing { giver, recipient }) }
 
 test "among three, any slip settles the whole draw, and among five none settles anything" {
   expect all_revealed(Rules.of(3, [])) == [[1, 2], [0, 2], [0, 1]]
