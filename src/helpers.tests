@@ -16,3 +16,14 @@ pub fn family_of(text: Str) -> Family { family.parse([Source { name: "f", text }
 pub fn old_gifts_of(size: Int, before: [Int]) -> List<OldGift> {
   before[..size].map(last => if last < size { OldGift.to_member(last) } else { OldGift.to_leaver })
 }
+
+// The lines of a draw, as a record has them.
+pub fn record_of(year: Int, names: [Text], draw: [Int]) -> Text {
+  List.filled_by(draw.size, at => "{year}: {names[at]} -> {names[draw[at]]}\n").join("")
+}
+
+// The record of a draw in which each of these people gives to the next.
+pub fn circle(year: Int, names: Str) -> Text {
+  givers: List<Text> = names.words().map(name => "{name}")
+  record_of(year, givers, List.filled_by(givers.size, at => (at + 1) % givers.size))
+}

@@ -3,6 +3,7 @@ import random
 import server/scenarios {
   CommandResult, check_all_or_nothing, check_concurrent, read_file, run_command, write_file,
 }
+import ./helpers { circle, record_of }
 import ./model { SampleSize }
 import ./organizer { Typed, shuffled }
 
@@ -18,14 +19,17 @@ const couples_warnings: Str = """
 
   """
 
-// Runs a test's commands on a machine that starts with the file `couples`.
-fn with_tool(scene: fn()) {
-  scenarios.run(main, autostart: false, files: [("couples", couples)], scene)
+// Runs a test's commands on a simulated machine that has the real main. It starts with `people` in
+// family.txt, and any `record` in old/record.txt.
+fn with_tool(people: Str = couples, record: Str? = none, scene: fn()) {
+  var files: List<(Str, [u8])> = [("family.txt", people.bytes)]
+  if record is some(text) { files.push(("old/record.txt", text.bytes)) }
+  scenarios.run(main, autostart: false, files: files, scene)
 }
 
 test "check counts the draws" with scenarios {
   with_tool(() => {
-    expect run_command("check couples")
+    expect run_command("check family.txt")
       == CommandResult { stdout: couples_summary, stderr: couples_warnings }
   })
 }
@@ -33,7 +37,7 @@ test "check counts the draws" with scenarios {
 test "check warns of forced pairings, and notes a stranger" with scenarios {
   with_tool(() => {
     write_file("history", "2026: Ann -> Cy\n2026: Cy -> Bobb\n")
-    expect run_command("check couples history") == CommandResult {
+    expect run_command("check family.txt history") == CommandResult {
       stdout: """
         4 people in 2027: Ann, Bob, Cy and Dee.
         Nobody may repeat a pairing from 2026.
@@ -67,9 +71,8 @@ const two_households: Str = """
 
 test "every command warns of the gifts that a slip gives away, though none is forced"
     with scenarios {
-  with_tool(() => {
-    write_file("family", two_households)
-    outcome = run_command("{each("check", "chances", "draw --out xmas")} family")
+  with_tool(two_households, () => {
+    outcome = run_command("{each("check", "chances", "draw --out xmas")} family.txt")
     expect outcome.exit_code == 0 and outcome.stdout.contains("There are 4 legal draws.")
     expect outcome.stderr == """
       warning: Ann could work out from their own slip who Bob and Cy drew.
@@ -84,9 +87,8 @@ test "every command warns of the gifts that a slip gives away, though none is fo
 }
 
 test "a giver is warned of even if only some of their slips would give a gift away" with scenarios {
-  with_tool(() => {
-    write_file("family", "year: 2027\npeople: Ann, Bob, Cy, Dee\nnever: Ann -> Bob\n")
-    outcome = run_command("check family")
+  with_tool("year: 2027\npeople: Ann, Bob, Cy, Dee\nnever: Ann -> Bob\n", () => {
+    outcome = run_command("check family.txt")
     expect outcome.exit_code == 0 and outcome.stdout.ends_with("There are 6 legal draws.\n")
     expect outcome.stderr.contains(
       "warning: Cy could work out from their own slip who Ann, Bob and Dee drew.\n"
@@ -124,13 +126,12 @@ test "a mistyped earlier draw gets notes, but not for someone who may be new" wi
 }
 
 test "last year's draw counts in full, though it has a curly apostrophe" with scenarios {
-  with_tool(() => {
-    write_file("family", "year: 2027\npeople: Ann, Bob, O'Neil, Dee\n")
+  with_tool("year: 2027\npeople: Ann, Bob, O'Neil, Dee\n", () => {
     write_file(
       "history",
       "2026: Ann -> O’Neil\n2026: O’Neil -> Bob\n2026: Bob -> Dee\n2026: Dee -> Ann\n",
     )
-    outcome = run_command("check family history")
+    outcome = run_command("check family.txt history")
     expect outcome.exit_code == 0 and not outcome.stderr.contains("note:")
     expect outcome.stdout == """
       4 people in 2027: Ann, Bob, O'Neil and Dee.
@@ -159,7 +160,7 @@ test "a couple on one name is one person, and gets a note" with scenarios {
 test "check says what to relax when there's no draw" with scenarios {
   with_tool(() => {
     write_file("more", "never: Ann -> Dee\n2026: Ann -> Cy\n")
-    expect run_command("check couples more") == CommandResult {
+    expect run_command("check family.txt more") == CommandResult {
       exit_code: 1,
       stdout: """
         4 people in 2027: Ann, Bob, Cy and Dee.
@@ -188,7 +189,7 @@ test "advice points to every line that gives an exclusion" with scenarios {
   with_tool(() => {
     write_file("more", "never: Ann -> Dee\n2026: ann->cy\n")
     write_file("record", "2026: Ann -> Cy\n")
-    advice = run_command("check couples more record").stdout
+    advice = run_command("check family.txt more record").stdout
     expect advice.contains("  remove \"2026: Ann -> Cy\" (more:2 and record:1)\n")
   })
 }
@@ -196,13 +197,13 @@ test "advice points to every line that gives an exclusion" with scenarios {
 test "wrong input exits with 2" with scenarios {
   with_tool(() => {
     write_file("typo", "\nnever: Ann -> Di\n")
-    expect run_command("check couples typo") == CommandResult {
+    expect run_command("check family.txt typo") == CommandResult {
       exit_code: 2,
       stderr: "giftdraw: typo:2: Di isn't on any household: or people: line\n",
     }
 
     write_file("selfish", "2026: Ann -> ann\n")
-    expect run_command("check couples selfish") == CommandResult {
+    expect run_command("check family.txt selfish") == CommandResult {
       exit_code: 2,
       stderr: "giftdraw: selfish:1: the giver and the recipient are the same person\n",
     }
@@ -218,7 +219,7 @@ test "every command refuses a name that's too long for its slip" with scenarios 
   with_tool(() => {
     write_file("more", "\npeople: {"é".repeat(126)}\n")
     for command in ["check", "chances", "draw --out xmas"] {
-      expect run_command("{command} couples more") == CommandResult {
+      expect run_command("{command} family.txt more") == CommandResult {
         exit_code: 2,
         stderr: "giftdraw: more:2: a name is too long. It can have at most 251 bytes\n",
       }
@@ -229,7 +230,7 @@ test "every command refuses a name that's too long for its slip" with scenarios 
 test "chances lists every pairing, even one that's allowed but in no draw" with scenarios {
   with_tool(() => {
     write_file("history", "2026: Ann -> Cy\n")
-    outcome = run_command("chances couples history")
+    outcome = run_command("chances family.txt history")
     expect outcome.exit_code == 0
     expect outcome.stderr.count("warning: the exclusions force") == 2
     expect outcome.stderr.count("warning:") == 4
@@ -268,7 +269,7 @@ const third_record: Str = """
 
 test "draw writes the slips and the record, and prints no secret" with scenarios {
   with_tool(() => {
-    expect run_command("draw couples --out xmas --number 3") == CommandResult {
+    expect run_command("draw family.txt --out xmas --number 3") == CommandResult {
       stdout: """
         {couples_summary}
         Wrote 4 slips in xmas/slips. Pass each one on unread.
@@ -280,7 +281,7 @@ test "draw writes the slips and the record, and prints no secret" with scenarios
 
     expect read_file("xmas/record.txt") == third_record
     for (giver, recipient) in [("Ann", "Dee"), ("Bob", "Cy"), ("Cy", "Ann"), ("Dee", "Bob")] {
-      slip = read_file("xmas/slips/{giver}.txt") else panic("{giver} has no slip")
+      slip = read_slip("xmas", giver)
       expect slip.contains("{giver}, you are giving a present to {recipient}.")
     }
   })
@@ -289,8 +290,8 @@ test "draw writes the slips and the record, and prints no secret" with scenarios
 test "an escape in a file's or a folder's name doesn't reach the terminal" with scenarios {
   with_tool(() => {
     write_file("a\u{1b}[2J", "never: Ann -> Cy\nnever: Ann -> Dee\n")
-    expect run_command("check couples 'a\u{1b}[2J'").stdout.contains(`(a\x1b[2J:1)`)
-    expect run_command("draw couples --out 'b\u{1b}[2J'").stdout.contains(`in b\x1b[2J/slips.`)
+    expect run_command("check family.txt 'a\u{1b}[2J'").stdout.contains(`(a\x1b[2J:1)`)
+    expect run_command("draw family.txt --out 'b\u{1b}[2J'").stdout.contains(`in b\x1b[2J/slips.`)
   })
 }
 
@@ -338,9 +339,9 @@ test "a random number is one choice among all of them" {
 
 test "next year's draw avoids this year's, and warns of what that forces" with scenarios {
   with_tool(() => {
-    expect run_command("draw couples --out first --number 3").exit_code == 0
-    write_file("couples", couples.replace("2027", "2028"))
-    outcome = run_command("draw couples first/record.txt --out second")
+    expect run_command("draw family.txt --out first --number 3").exit_code == 0
+    write_file("family.txt", couples.replace("2027", "2028"))
+    outcome = run_command("draw family.txt first/record.txt --out second")
     expect outcome.exit_code == 0
     expect outcome.stderr.count("warning:") == 4
     expect (read_file("second/record.txt") else "").ends_with(
@@ -352,7 +353,7 @@ test "next year's draw avoids this year's, and warns of what that forces" with s
 test "nothing is written for a wrong number, or if there's no draw" with scenarios {
   with_tool(() => {
     for number in [-1, 0, 5] {
-      expect run_command("draw couples --out xmas --number {number}") == CommandResult {
+      expect run_command("draw family.txt --out xmas --number {number}") == CommandResult {
         exit_code: 2,
         stdout: couples_summary,
         stderr: "{couples_warnings}giftdraw: --number has to be from 1 to 4\n",
@@ -360,15 +361,15 @@ test "nothing is written for a wrong number, or if there's no draw" with scenari
     }
 
     write_file("more", "never: Ann -> Dee\nnever: Ann -> Cy\n")
-    expect run_command("draw couples more --out xmas").exit_code == 1
+    expect run_command("draw family.txt more --out xmas").exit_code == 1
     expect read_file("xmas/record.txt") is none
   })
 }
 
 test "a draw is never written over" with scenarios {
   with_tool(() => {
-    expect run_command("draw couples --out xmas --number 3").exit_code == 0
-    expect run_command("draw couples --out xmas --number 1") == CommandResult {
+    expect run_command("draw family.txt --out xmas --number 3").exit_code == 0
+    expect run_command("draw family.txt --out xmas --number 1") == CommandResult {
       exit_code: 3,
       stdout: couples_summary,
       stderr: "{couples_warnings}giftdraw: xmas already exists, and a draw is never written over\n",
@@ -380,7 +381,7 @@ test "a draw is never written over" with scenarios {
 
 test "a draw that can't be saved is never reported as written" with scenarios {
   with_tool(() => {
-    outcome = run_command("draw couples --out missing/xmas")
+    outcome = run_command("draw family.txt --out missing/xmas")
     expect outcome.exit_code == 3 and outcome.stdout == couples_summary
     expect outcome.stderr.starts_with("{couples_warnings}giftdraw: couldn't save the draw: ")
   })
@@ -389,14 +390,14 @@ test "a draw that can't be saved is never reported as written" with scenarios {
 test "two draws at once never mix their slips" with scenarios {
   with_tool(
     () => check_concurrent(
-      "draw couples --out xmas --number 1",
-      "draw couples --out xmas --number 3",
+      "draw family.txt --out xmas --number 1",
+      "draw family.txt --out xmas --number 3",
     )
   )
 }
 
 test "whatever fails, all of the draw is saved or none of it" with scenarios {
-  with_tool(() => check_all_or_nothing("draw couples --out xmas --number 3"))
+  with_tool(() => check_all_or_nothing("draw family.txt --out xmas --number 3"))
 }
 
 // Writes a made-up family's files, and returns their names for a command line.
@@ -405,10 +406,14 @@ fn write_files(typed: Typed) -> Text {
   typed.sources.map(source => source.name).join(" ")
 }
 
+fn read_slip(folder: Str, giver: Str) -> Text {
+  read_file("{folder}/slips/{giver}.txt") else panic("{giver} has no slip in {folder}")
+}
+
 // Opens everyone's slip, and returns whom each of them was told to give to.
 fn open_slips(folder: Str, names: [Text]) -> List<Int> {
   names.map(giver => {
-    slip = read_file("{folder}/slips/{giver}.txt") else panic("{giver} has no slip")
+    slip = read_slip(folder, giver)
     names.find_where(name => slip.contains("\n{giver}, you are giving a present to {name}."))
       else panic("{giver}'s slip names nobody")
   })
@@ -417,7 +422,7 @@ fn open_slips(folder: Str, names: [Text]) -> List<Int> {
 // Each slip has its recipient's wishes directly below its gift, and no other wish anywhere.
 fn expect_wishes(folder: Str, group: Family, draw: [Int]) {
   for giver, recipient in draw {
-    slip = read_file("{folder}/slips/{group.names[giver]}.txt") else panic("there's no slip")
+    slip = read_slip(folder, group.names[giver])
     lines = group.wishes[recipient].map(wish => "{group.names[recipient]} would like: {wish}")
     expect slip.split_text("\n\n").list()[1].lines()[1..].join("\n") == lines.join("\n")
     for person, wishes in group.wishes {
@@ -477,10 +482,7 @@ test "any family's slips and record are of one legal draw, and the output doesn'
     expect all.has(draw)
     expect_wishes("random", typed.meant, draw)
     record = read_file("random/record.txt") else panic("there's no record")
-    expect record.lines()[2..].join("\n")
-      == List
-        .filled_by(size, giver => { "{typed.meant.year}: {names[giver]} -> {names[draw[giver]]}" })
-        .join("\n")
+    expect record.lines()[2..] == record_of(typed.meant.year, names, draw).lines()
 
     number = Int(choice) % all.size + 1
     numbered = run_command("draw {files} --out chosen --number {number}")
@@ -501,6 +503,8 @@ const redraw_handout: Str = """
 
   """
 
+const not_whole_error: Str = "giftdraw: old/record.txt: expected a whole draw for 2027 and nothing else, in which each person gives once and receives once\n"
+
 const five: Str = "year: 2027\nhousehold: Ann, Bob\npeople: Cy, Dee, Eve\n"
 
 const five_summary: Str = "5 people in 2027: Ann, Bob, Cy, Dee and Eve.\nNo draw from last year was given.\nThere are 8 legal draws.\n"
@@ -516,16 +520,9 @@ const with_gus: Str = """
   2027: Gus -> Bob
   """
 
-// Runs a test's commands on a machine that starts with the two files that `redraw` names.
-fn with_old_draw(people: Str, record: Str, scene: fn()) {
-  files = [("family.txt", people.bytes), ("old/record.txt", record.bytes)]
-  scenarios.run(main, autostart: false, files: files, scene)
-}
-
 // Returns the lines of a slip that come after its gift and wishes, without the padding at its end.
 fn end_of_slip(giver: Str) -> Text {
-  slip = read_file("new/slips/{giver}.txt") else panic("{giver} has no slip")
-  slip.split_text("\n\n").list()[2..].join("\n\n").trim_suffix("\n").trim_end()
+  read_slip("new", giver).split_text("\n\n").list()[2..].join("\n\n").trim_suffix("\n").trim_end()
 }
 
 const same_ending: Str = "This is the same as on your last slip.\nKeep it a secret!"
@@ -536,7 +533,7 @@ fn joined_ending(year: Int) -> Text {
 }
 
 test "redraw mends the draw when someone leaves, and prints no secret" with scenarios {
-  with_old_draw(without_gus, with_gus, () => {
+  with_tool(without_gus, with_gus, () => {
     expect run_command(redraw) == CommandResult {
       stdout: "{five_summary}Left: Gus.\n{redraw_handout}",
       stderr: "{run_command("check family.txt").stderr}{redraw_warning}{last_year_warning(2026)}",
@@ -551,7 +548,7 @@ test "redraw mends the draw when someone leaves, and prints no secret" with scen
 }
 
 test "a redraw's record counts next year, and can be redrawn in its turn" with scenarios {
-  with_old_draw(without_gus, with_gus, () => {
+  with_tool(without_gus, with_gus, () => {
     expect run_command(redraw).exit_code == 0
     write_file("next.txt", "year: 2028\npeople: Ann, Bob, Cy, Dee, Eve\n")
     chances = run_command("chances next.txt new/record.txt")
@@ -600,7 +597,7 @@ test "redraw names who left and who joined, from a record that was typed by hand
     2027: Eve -> Cy
     2027: Dee -> Gus
     """
-  with_old_draw(people, record, () => {
+  with_tool(people, record, () => {
     expect run_command(redraw) == CommandResult {
       stdout: """
         5 people in 2027: Ann, O'Neil, Cy, Dee and Hal.
@@ -621,7 +618,7 @@ test "redraw names who left and who joined, from a record that was typed by hand
 test "a redraw for new exclusions names nobody, and its warnings come last" with scenarios {
   record =
     "2027: Ann -> Cy\n2027: Bob -> Dee\n2027: Cy -> Bob\n2027: Dee -> Eve\n2027: Eve -> Ann\n"
-  with_old_draw("{five}never: Ann -> Cy\nnever: Ann -> Dee\n", record, () => {
+  with_tool("{five}never: Ann -> Cy\nnever: Ann -> Dee\n", record, () => {
     outcome = run_command(redraw)
     expect outcome.exit_code == 0 and outcome.stdout == "{five_summary}{redraw_handout}"
     expect outcome.stderr.starts_with("warning: the exclusions force Ann to give to Eve, so ")
@@ -636,18 +633,15 @@ test "a record that isn't a whole draw gets only an error, whatever the family's
     "2026: Ann -> Bob\n2026: Bob -> Cy\n2026: Cy -> Dee\n2026: Dee -> Ann\n",
     "2027: Ann -> Bob\n2027: Bob -> Cy\n2027: Cy -> Ann\n2027: Dee -> Gus\n",
   )
-  with_old_draw(people, record, () => {
-    expect run_command(redraw) == CommandResult {
-      exit_code: 2,
-      stderr: "giftdraw: old/record.txt: expected a whole draw for 2027 and nothing else, in which each person gives once and receives once\n",
-    }
+  with_tool(people, record, () => {
+    expect run_command(redraw) == CommandResult { exit_code: 2, stderr: not_whole_error }
 
     expect read_file("new/record.txt") is none
   })
 }
 
 test "redraw needs a record that it can read, and takes no number" with scenarios {
-  with_old_draw(without_gus, with_gus, () => {
+  with_tool(without_gus, with_gus, () => {
     expect run_command("redraw family.txt --from x --out new")
       == CommandResult { exit_code: 2, stderr: "giftdraw: x: no such file or folder\n" }
     expect run_command("redraw family.txt --out new").exit_code == 2
@@ -657,7 +651,7 @@ test "redraw needs a record that it can read, and takes no number" with scenario
 
 test "with no legal draw, redraw gives the advice and nothing more" with scenarios {
   record = "2027: Ann -> Cy\n2027: Bob -> Dee\n2027: Cy -> Bob\n2027: Dee -> Ann\n"
-  with_old_draw("year: 2027\nhousehold: Ann, Bob\npeople: Cy\n", record, () => {
+  with_tool("year: 2027\nhousehold: Ann, Bob\npeople: Cy\n", record, () => {
     expect run_command(redraw) == CommandResult {
       exit_code: 1,
       stdout: """
@@ -695,7 +689,7 @@ test "two who join draw each other, if nothing else changes" {
 }
 
 test "a redraw never writes over the folder that it starts from" with scenarios {
-  with_old_draw(without_gus, with_gus, () => {
+  with_tool(without_gus, with_gus, () => {
     outcome = run_command("redraw family.txt --from old/record.txt --out old")
     expect outcome.exit_code == 3 and outcome.stdout == "{five_summary}Left: Gus.\n"
     expect outcome.stderr.ends_with(
@@ -707,13 +701,13 @@ test "a redraw never writes over the folder that it starts from" with scenarios 
 
 // This family has just one best redraw, so every run saves the same files.
 test "a redraw and a draw at once never mix their slips" with scenarios {
-  with_old_draw(without_gus, with_gus, () => {
+  with_tool(without_gus, with_gus, () => {
     check_concurrent(redraw, "draw family.txt --out new --number 1")
   })
 }
 
 test "whatever fails, all of the redraw is saved or none of it" with scenarios {
-  with_old_draw(without_gus, with_gus, () => check_all_or_nothing(redraw))
+  with_tool(without_gus, with_gus, () => check_all_or_nothing(redraw))
 }
 
 // Redraws from a shuffle of these givers, and returns each one's old recipient too.
@@ -723,9 +717,10 @@ fn redraw_from(
   order: u32,
   out: Str,
 ) -> (CommandResult, Map<Text, Text>) {
+  draw = shuffled(givers.size, order)
+  write_file("old", record_of(typed.meant.year, givers, draw))
   var before = Map<Text, Text>()
-  for at, recipient in shuffled(givers.size, order) { before[givers[at]] = givers[recipient] }
-  write_file("old", before.map((from, to) => "{typed.meant.year}: {from} -> {to}\n").join(""))
+  for at, recipient in draw { before[givers[at]] = givers[recipient] }
   (run_command("redraw {write_files(typed)} --from old --out {out}"), before)
 }
 
@@ -812,8 +807,7 @@ test "nothing that the organizer sees of a redraw depends on who drew whom" (
 }
 
 test "check takes wishes from any file, and doesn't print them" with scenarios {
-  with_tool(() => {
-    write_file("family.txt", "year: 2027\nhousehold: Ann, O'Neil\npeople: Cy, Dee, Eve\n")
+  with_tool("year: 2027\nhousehold: Ann, O'Neil\npeople: Cy, Dee, Eve\n", () => {
     write_file(
       "wishes.txt",
       "# Sent in by the family.\nwish: ann: Dune #2, in paperback\nWish:  ANN :  socks: wool, size 7/8  \nwish: O’Neil: #1 fan mug -> the blue one\n",
@@ -835,7 +829,7 @@ const wishers: Str = "year: 2027\nhousehold: Ann, Bob\npeople: Dee, Eve, Gus\n"
 test "every command refuses a wrong wish, with its file and line" with scenarios {
   incomplete = "expected a name and a wish, as in wish: Ann: a warm scarf"
   control = "a wish can't have a control character, such as a tab or an unusual line break"
-  with_old_draw(wishers, with_gus, () => {
+  with_tool(wishers, with_gus, () => {
     for (line, message) in [
       ("wish: Hal: a radio", "Hal isn't on any household: or people: line"),
       ("wish: Ann a scarf", incomplete),
@@ -859,8 +853,7 @@ test "every command refuses a wrong wish, with its file and line" with scenarios
 }
 
 test "the error for an unknown line lists every kind of line" with scenarios {
-  with_tool(() => {
-    write_file("family.txt", "year: 2027\npeople: Ann, Bob, Cy, Dee\nwishes: Bob: a hat\n")
+  with_tool("year: 2027\npeople: Ann, Bob, Cy, Dee\nwishes: Bob: a hat\n", () => {
     expect run_command("check family.txt") == CommandResult {
       exit_code: 2,
       stderr: "giftdraw: family.txt:3: expected a line that starts with year:, household:, people:, never:, remember:, wish: or an earlier year, such as 2026:\n",
@@ -870,11 +863,8 @@ test "the error for an unknown line lists every kind of line" with scenarios {
 
 test "a record that has a wish isn't a whole draw" with scenarios {
   gifts = "2027: Ann -> Dee\n2027: Bob -> Eve\n2027: Dee -> Bob\n2027: Eve -> Ann\n"
-  with_old_draw(wishers, "{gifts}wish: Ann: a scarf\n", () => {
-    expect run_command(redraw) == CommandResult {
-      exit_code: 2,
-      stderr: "giftdraw: old/record.txt: expected a whole draw for 2027 and nothing else, in which each person gives once and receives once\n",
-    }
+  with_tool(wishers, "{gifts}wish: Ann: a scarf\n", () => {
+    expect run_command(redraw) == CommandResult { exit_code: 2, stderr: not_whole_error }
   })
 }
 
@@ -882,8 +872,7 @@ const their_wishes: Str =
   "wish: Ann: a scarf\nwish: Bob: a novel\nwish: Dee: a plant\nwish: Eve: a kayak\n"
 
 test "a draw and its redraw pass on the wishes, and print none" with scenarios {
-  with_tool(() => {
-    write_file("family.txt", "{wishers}{their_wishes}wish: Gus: a watch\n")
+  with_tool("{wishers}{their_wishes}wish: Gus: a watch\n", () => {
     write_file("later.txt", "{wishers.replace("Gus", "Hal")}{their_wishes}wish: Hal: a radio\n")
     counted = "No draw from last year was given.\nThere are 24 legal draws."
     expect run_command("draw family.txt --out old --number 1") == CommandResult {
@@ -903,21 +892,18 @@ test "a draw and its redraw pass on the wishes, and print none" with scenarios {
     }
 
     gift = "Gift exchange 2027\n\nAnn, you are giving a present to Dee."
-    expect read_file("old/slips/Ann.txt")
-      == "{gift}\nDee would like: a plant\n\nKeep it a secret!\n"
-    expect read_file("new/slips/Ann.txt")
-      == "{gift}         \nDee would like: a plant\n\n{same_ending}\n"
+    expect read_slip("old", "Ann") == "{gift}\nDee would like: a plant\n\nKeep it a secret!\n"
+    expect read_slip("new", "Ann") == "{gift}         \nDee would like: a plant\n\n{same_ending}\n"
   })
 }
 
 test "a slip whose wishes are new is still the same if its recipient is" with scenarios {
-  with_tool(() => {
-    write_file("family.txt", "{wishers}{their_wishes}")
+  with_tool("{wishers}{their_wishes}", () => {
     expect run_command("draw family.txt --out old --number 1").exit_code == 0
     write_file("family.txt", "{wishers}wish: Dee: a bicycle\n")
     expect run_command(redraw).exit_code == 0
     for giver in ["Ann", "Bob", "Dee", "Eve", "Gus"] { expect end_of_slip(giver) == same_ending }
-    expect (read_file("new/slips/Ann.txt") else "").contains("\nDee would like: a bicycle\n\n")
+    expect read_slip("new", "Ann").contains("\nDee would like: a bicycle\n\n")
   })
 }
 
@@ -957,14 +943,6 @@ test "any family's wishes change nothing that's printed, and nothing in the reco
   })
 }
 
-// Returns the record of a draw in which each of these people gives to the next.
-fn circle(year: Int, names: Str) -> Text {
-  givers = names.words().list()
-  List
-    .filled_by(givers.size, at => "{year}: {givers[at]} -> {givers[(at + 1) % givers.size]}\n")
-    .join("")
-}
-
 const this_record: Text = circle(2027, "Ann Cy Eve Bob Gus Dee")
 
 fn last_year_warning(year: Int) -> Text {
@@ -972,7 +950,7 @@ fn last_year_warning(year: Int) -> Text {
 }
 
 test "a redraw without last year's record warns that a pairing could repeat" with scenarios {
-  with_old_draw("year: 2027\npeople: Ann, Bob, Cy, Dee, Eve\n", this_record, () => {
+  with_tool("year: 2027\npeople: Ann, Bob, Cy, Dee, Eve\n", this_record, () => {
     expect run_command(redraw) == CommandResult {
       stdout: """
         5 people in 2027: Ann, Bob, Cy, Dee and Eve.
@@ -988,10 +966,6 @@ test "a redraw without last year's record warns that a pairing could repeat" wit
 
 const cousins: List<Text> = ["Ann", "Bob", "Cy", "Dee", "Eve", "Gus"]
 
-fn record_of(year: Int, names: [Text], draw: [Int]) -> Text {
-  List.filled_by(draw.size, at => "{year}: {names[at]} -> {names[draw[at]]}\n").join("")
-}
-
 test "whichever records are named, a redraw avoids last year's pairings or warns that it may not" (
   year: entries.Year,
   memory: Few,
@@ -1002,7 +976,7 @@ test "whichever records are named, a redraw avoids last year's pairings or warns
   if year < 1002 { return }
   history = List.filled_by(3, years_ago => shuffled(6, orders[years_ago]))
   people = "year: {year}\nremember: {memory + 1}\npeople: {cousins[..5].join(", ")}\n"
-  with_old_draw(people, record_of(year, cousins, history[0]), () => {
+  with_tool(people, record_of(year, cousins, history[0]), () => {
     var files = ""
     for years_ago in 1..=2 {
       write_file("past{years_ago}", record_of(year - years_ago, cousins, history[years_ago]))
@@ -1031,7 +1005,7 @@ fn newcomers_warning(names: Str) -> Text {
 }
 
 test "a redraw warns that those who joined will probably draw one another" with scenarios {
-  with_old_draw("year: 2027\n{six}people: Xi, Yo, Zed\nnever: Xi -> Yo\n", this_record, () => {
+  with_tool("year: 2027\n{six}people: Xi, Yo, Zed\nnever: Xi -> Yo\n", this_record, () => {
     write_file("2026.txt", last_record)
     expect run_command("{redraw} 2026.txt") == CommandResult {
       stdout: """
@@ -1048,7 +1022,7 @@ test "a redraw warns that those who joined will probably draw one another" with 
 
 test "it warns of them last, even if an old gift has since been excluded" with scenarios {
   people = "year: 2027\npeople: Yo, Ann, Bob, Cy, Dee, Eve, Gus, Xi\nnever: Ann -> Cy\n"
-  with_old_draw(people, this_record, () => {
+  with_tool(people, this_record, () => {
     expect run_command(redraw) == CommandResult {
       stdout: """
         8 people in 2027: Yo, Ann, Bob, Cy, Dee, Eve, Gus and Xi.
@@ -1090,18 +1064,14 @@ test "whoever joins, they're warned of just if nobody left and they could draw a
 }
 
 test "newcomers are warned of even if the others can't draw without them" with scenarios {
-  with_old_draw(
-    "year: 2027\nhousehold: Ann, Bob\npeople: Xi, Yo\n",
-    circle(2027, "Ann Bob"),
-    () => {
-      outcome = run_command(redraw)
-      expect outcome.exit_code == 0 and outcome.stderr.ends_with(newcomers_warning("Xi and Yo"))
-    },
-  )
+  with_tool("year: 2027\nhousehold: Ann, Bob\npeople: Xi, Yo\n", circle(2027, "Ann Bob"), () => {
+    outcome = run_command(redraw)
+    expect outcome.exit_code == 0 and outcome.stderr.ends_with(newcomers_warning("Xi and Yo"))
+  })
 }
 
 test "someone who drops out and comes back is told to throw their first slip away" with scenarios {
-  with_old_draw("year: 2027\n{six}", this_record, () => {
+  with_tool("year: 2027\n{six}", this_record, () => {
     write_file("five.txt", "year: 2027\npeople: Ann, Bob, Cy, Dee, Eve\n")
     expect run_command("redraw five.txt --from old/record.txt --out between").exit_code == 0
     expect run_command("redraw family.txt --from between/record.txt --out new").exit_code == 0
@@ -1122,7 +1092,7 @@ test "whoever comes and goes, those who do as their slips say are left with one 
       command = if round == 0 { "draw" } else { "redraw --from out{round - 1}/record.txt" }
       expect run_command("{command} family --out out{round}").exit_code == 0
       for giver, recipient in open_slips("out{round}", names) {
-        slip = read_file("out{round}/slips/{names[giver]}.txt") else panic("there's no slip")
+        slip = read_slip("out{round}", names[giver])
         edit recipients = held.get_or_insert(names[giver], [])
         if slip.contains("throw your last slip away")
             or slip.contains("If you have an earlier slip for {year}, throw it away.") {
@@ -1141,8 +1111,7 @@ fn missing_years_note(count: Int, memory: Int, latest: Int) -> Text {
 }
 
 test "the years that remember: reaches get a note if they're missing" with scenarios {
-  with_tool(() => {
-    write_file("family.txt", "year: 2028\nremember: 3\n{six}")
+  with_tool("year: 2028\nremember: 3\n{six}", () => {
     write_file("2027.txt", this_record)
     expect run_command("check family.txt 2027.txt") == CommandResult {
       stdout: """
@@ -1158,9 +1127,8 @@ test "the years that remember: reaches get a note if they're missing" with scena
 
 test "a year that's too old doesn't make up for a missing one, and the draw goes on"
     with scenarios {
-  with_tool(() => {
-    history = "{last_record}{this_record}{circle(2020, "Ann Dee")}"
-    write_file("family.txt", "year: 2028\nremember: 3\n{six}{history}")
+  history = "{last_record}{this_record}{circle(2020, "Ann Dee")}"
+  with_tool("year: 2028\nremember: 3\n{six}{history}", () => {
     outcome = run_command("draw family.txt --out new")
     expect outcome.exit_code == 0 and outcome.stderr.starts_with(missing_years_note(1, 3, 2025))
     expect outcome.stdout == """
@@ -1201,7 +1169,7 @@ test "whichever years are given, every command says just how many are missing, a
     if not has_draw and at < (memory else 1) { missing.push(year) }
   }
 
-  with_old_draw(people, this_record, () => {
+  with_tool(people, this_record, () => {
     if memory is some(years) and years >= 2 and missing.max() is some(latest) {
       expect_notes(missing_years_note(missing.size, years, latest))
     } else {
@@ -1215,8 +1183,7 @@ fn double_givers_note(names: Str, year: Int) -> Text {
 }
 
 test "two draws for one year both count, and get a note" with scenarios {
-  with_tool(() => {
-    write_file("family.txt", "year: 2027\npeople: Gus, Eve, Dee, Cy, Bob, Ann\n")
+  with_tool("year: 2027\npeople: Gus, Eve, Dee, Cy, Bob, Ann\n", () => {
     write_file("first.txt", last_record)
     write_file("second.txt", circle(2026, "ANN BOB CY HAL DEE EVE"))
     expect run_command("check family.txt first.txt second.txt") == CommandResult {
@@ -1235,9 +1202,8 @@ test "two draws for one year both count, and get a note" with scenarios {
 }
 
 test "a trial that leaves no legal draw gets that note too" with scenarios {
-  with_tool(() => {
-    history = "{circle(2026, "Ann Bob Cy Dee")}{circle(2026, "Ann Cy Bob Dee")}"
-    write_file("family.txt", "year: 2027\npeople: Ann, Bob, Cy, Dee\n{history}")
+  history = "{circle(2026, "Ann Bob Cy Dee")}{circle(2026, "Ann Cy Bob Dee")}"
+  with_tool("year: 2027\npeople: Ann, Bob, Cy, Dee\n{history}", () => {
     outcome = run_command("check family.txt")
     expect outcome.exit_code == 1 and outcome.stderr == double_givers_note("Ann, Bob and Cy", 2026)
   })
@@ -1282,5 +1248,5 @@ test "whatever the history, each remembered year's note has just those who gave 
   }
 
   people = "year: 2027\nremember: 2\npeople: {names.join(", ")}\n{history}"
-  with_old_draw(people, this_record, () => expect_notes(notes, about: "gave more than once"))
+  with_tool(people, this_record, () => expect_notes(notes, about: "gave more than once"))
 }
