@@ -1,7 +1,7 @@
 // The count of the draws, the chances, and the advice when there's no draw.
 import server/scenarios { CommandResult, run_command, write_file }
 import ../main { with_tool }
-import ./samples { couples_summary, couples_warnings }
+import ./samples { couples, couples_summary, couples_warnings }
 
 test "check counts the draws" with scenarios {
   with_tool(() => {
@@ -57,6 +57,40 @@ test "chances lists every pairing, even one that's allowed but in no draw" with 
   })
 }
 
+test "chances marks the pairings that a never: line forces, and warns of them" with scenarios {
+  with_tool("{couples}never: Dee -> Ann\n", () => {
+    expect run_command("chances family.txt") == CommandResult {
+      stdout: """
+        4 people in 2027: Ann, Bob, Cy and Dee.
+        No draw from last year was given.
+        There are 2 legal draws.
+
+        Giver  Recipient  Chance   About
+        Ann    Bob             0    0.0%  excluded
+        Ann    Cy            1/2   50.0%
+        Ann    Dee           1/2   50.0%
+        Bob    Ann             0    0.0%  excluded
+        Bob    Cy            1/2   50.0%
+        Bob    Dee           1/2   50.0%
+        Cy     Ann             1  100.0%  forced
+        Cy     Bob             0    0.0%
+        Cy     Dee             0    0.0%  excluded
+        Dee    Ann             0    0.0%  excluded
+        Dee    Bob             1  100.0%  forced
+        Dee    Cy              0    0.0%  excluded
+
+        """,
+      stderr: """
+        warning: the exclusions force Cy to give to Ann, so that gift can't be secret.
+        warning: the exclusions force Dee to give to Bob, so that gift can't be secret.
+        warning: Ann could work out from their own slip who Bob drew.
+        warning: Bob could work out from their own slip who Ann drew.
+
+        """,
+    }
+  })
+}
+
 test "check says what to relax when there's no draw" with scenarios {
   with_tool(() => {
     write_file("more", "never: Ann -> Dee\n2026: Ann -> Cy\n")
@@ -91,5 +125,30 @@ test "advice points to every line that gives an exclusion" with scenarios {
     write_file("record", "2026: Ann -> Cy\n")
     advice = run_command("check family.txt more record").stdout
     expect advice.contains("  remove \"2026: Ann -> Cy\" (more:2 and record:1)\n")
+  })
+}
+
+test "advice offers a whole year, with its lines in every file" with scenarios {
+  with_tool("year: 2027\npeople: Ann, Bob, Cy\nnever: Ann -> Cy\n2026: Ann -> Bob\n", () => {
+    write_file("2026/record.txt", "2026: ann -> bob\n2026: Bob -> Cy\n2026: Cy -> Ann\n")
+    expect run_command("check family.txt 2026/record.txt") == CommandResult {
+      exit_code: 1,
+      stdout: """
+        3 people in 2027: Ann, Bob and Cy.
+        Nobody may repeat a pairing from 2026.
+        There is no legal draw.
+
+        Any one of these options would allow a draw.
+
+        Option 1 allows 1 draw, and 3 gifts couldn't be secret:
+          remove "2026: Ann -> Bob" (family.txt:4 and 2026/record.txt:1)
+          remove "2026: Bob -> Cy" (2026/record.txt:2)
+          remove "2026: Cy -> Ann" (2026/record.txt:3)
+
+        Option 2 allows 1 draw, and 3 gifts couldn't be secret:
+          remove "never: Ann -> Cy" (family.txt:3)
+
+        """,
+    }
   })
 }

@@ -6,7 +6,7 @@ import ../helpers { record_of }
 import ../main { with_tool }
 import ../model { SampleSize }
 import ../organizer
-import ./samples { couples_summary, couples_warnings }
+import ./samples { couples_summary, couples_warnings, five_apart, five_apart_summary }
 import ./steps { expect_wishes, open_slips, read_slip, write_files }
 import ./wording { expected_warnings }
 
@@ -89,6 +89,16 @@ test "nothing is written for a wrong number, or if there's no draw" with scenari
     write_file("more", "never: Ann -> Dee\nnever: Ann -> Cy\n")
     expect run_command("draw family.txt more --out xmas").exit_code == 1
     expect read_file("xmas/record.txt") is none
+  })
+}
+
+test "a number past the last draw is refused after the count" with scenarios {
+  with_tool(five_apart, () => {
+    expect run_command("draw family.txt --out new --number 45") == CommandResult {
+      exit_code: 2,
+      stdout: five_apart_summary,
+      stderr: "giftdraw: --number has to be from 1 to 44\n",
+    }
   })
 }
 

@@ -33,6 +33,16 @@ test "the error for an unknown line lists every kind of line" with scenarios {
   })
 }
 
+test "a # is refused in a name, though not in a wish or at the start of a line" with scenarios {
+  people = "year: 2027\n#wish: Nobody: a hat\nwish: Ann: Dune #2\nhousehold: Ann, Kid #1, Kid #2\n"
+  with_tool(people, () => {
+    expect run_command("check family.txt") == CommandResult {
+      exit_code: 2,
+      stderr: "giftdraw: family.txt:4: a name can't have a #. If this one starts a comment, put a space after it\n",
+    }
+  })
+}
+
 test "every command refuses a name that's too long for its slip" with scenarios {
   with_tool(() => {
     write_file("more", "\npeople: {"é".repeat(126)}\n")

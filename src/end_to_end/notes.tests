@@ -188,3 +188,28 @@ test "whatever the history, each remembered year's note has just those who gave 
   people = "year: 2027\nremember: 2\npeople: {names.join(", ")}\n{history}"
   with_tool(people, this_record, () => expect_notes(notes, about: "gave more than once"))
 }
+
+test "each kind of note has its place in the order" with scenarios {
+  people = "\u{feff}year: 2027\r\nremember: 3\r\npeople: Ann, Bob, Cy, Dee, Eve\r\npeople: Gus & Hal  # one gift between them\r\n"
+  with_tool(people, () => {
+    write_file(
+      "past.txt",
+      "2025: Ann -> Bob\n2025: Ann -> Cy\n2025: Bob -> Ann\n2025: Cy -> Ida\n2025: Dee -> Ann\n",
+    )
+    expect run_command("check family.txt past.txt") == CommandResult {
+      stdout: """
+        6 people in 2027: Ann, Bob, Cy, Dee, Eve and Gus & Hal.
+        No draw from last year was given.
+        Nobody may repeat a pairing from 2025.
+        There are 95 legal draws.
+
+        """,
+      stderr: """
+        note: Ida is in an earlier draw but not in the family. If that's a misspelling, a pairing could repeat.
+        note: 2025 has no gift to Dee. If a line is missing, a pairing could repeat.
+        note: "Gus & Hal" counts as one person. Put a comma between names.
+        {missing_years_note(2, 3, 2026)}{double_givers_note("Ann", 2025)}
+        """,
+    }
+  })
+}

@@ -3,10 +3,13 @@ import server/scenarios {
   CommandResult, check_all_or_nothing, check_concurrent, read_file, run_command, write_file,
 }
 import ../entries { Year }
+import ../helpers { circle }
 import ../main { with_tool }
 import ../model { SampleSize }
 import ../organizer { Typed }
-import ./samples { cousins, five, five_summary, six, this_record, with_gus }
+import ./samples {
+  cousins, five, five_apart, five_apart_summary, five_summary, six, this_record, with_gus,
+}
 import ./steps {
   Few, end_of_slip, expect_wishes, old_givers, open_slips, read_slip, redraw, redraw_from,
   write_files,
@@ -162,7 +165,7 @@ test "nothing that the organizer sees of a redraw depends on who drew whom" (
 
 test "someone who drops out and comes back is told to throw their first slip away" with scenarios {
   with_tool("year: 2027\n{six}", this_record, () => {
-    write_file("five.txt", "year: 2027\npeople: Ann, Bob, Cy, Dee, Eve\n")
+    write_file("five.txt", five_apart)
     expect run_command("redraw five.txt --from old/record.txt --out between").exit_code == 0
     expect run_command("redraw family.txt --from between/record.txt --out new").exit_code == 0
     expect end_of_slip("Gus") == joined_ending(2027)
@@ -249,6 +252,17 @@ test "a redraw never writes over the folder that it starts from" with scenarios 
       "giftdraw: old already exists, and a draw is never written over\n"
     )
     expect read_file("old/record.txt") == with_gus
+  })
+}
+
+test "a redraw names who joined, and gives its warnings, before it finds its folder taken"
+    with scenarios {
+  with_tool(five_apart, circle(2027, "Ann Bob Cy Dee"), () => {
+    expect run_command("redraw family.txt --from old/record.txt --out old") == CommandResult {
+      exit_code: 3,
+      stdout: "{five_apart_summary}Joined: Eve.\n",
+      stderr: "{redraw_warning}{last_year_warning(2026)}giftdraw: old already exists, and a draw is never written over\n",
+    }
   })
 }
 

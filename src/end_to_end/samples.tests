@@ -26,6 +26,10 @@ pub const with_gus: Str = """
   2027: Gus -> Bob
   """
 
+pub const five_apart: Str = "year: 2027\npeople: Ann, Bob, Cy, Dee, Eve\n"
+
+pub const five_apart_summary: Str = "5 people in 2027: Ann, Bob, Cy, Dee and Eve.\nNo draw from last year was given.\nThere are 44 legal draws.\n"
+
 pub const six: Str = "people: Ann, Bob, Cy, Dee, Eve, Gus\n"
 
 pub const cousins: List<Text> = ["Ann", "Bob", "Cy", "Dee", "Eve", "Gus"]

@@ -5,7 +5,7 @@ import ../helpers { circle, record_of }
 import ../main { with_tool }
 import ../model
 import ../organizer { shuffled }
-import ./samples { couples, cousins, five, five_summary, last_record, six, this_record }
+import ./samples { couples, cousins, five, five_apart, five_summary, last_record, six, this_record }
 import ./steps { Few, open_slips, redraw, redraw_from, write_files }
 import ./wording {
   expected_redraw_warnings, last_year_warning, newcomers_warning, redraw_handout, redraw_warning,
@@ -98,7 +98,7 @@ test "a redraw for new exclusions names nobody, and its warnings come last" with
 }
 
 test "a redraw without last year's record warns that a pairing could repeat" with scenarios {
-  with_tool("year: 2027\npeople: Ann, Bob, Cy, Dee, Eve\n", this_record, () => {
+  with_tool(five_apart, this_record, () => {
     expect run_command(redraw) == CommandResult {
       stdout: """
         5 people in 2027: Ann, Bob, Cy, Dee and Eve.
@@ -177,8 +177,15 @@ test "it warns of them last, even if an old gift has since been excluded" with s
 
 test "newcomers are warned of even if the others can't draw without them" with scenarios {
   with_tool("year: 2027\nhousehold: Ann, Bob\npeople: Xi, Yo\n", circle(2027, "Ann Bob"), () => {
-    outcome = run_command(redraw)
+    outcome = run_command("{redraw}{each("", "/")}")
     expect outcome.exit_code == 0 and outcome.stderr.ends_with(newcomers_warning("Xi and Yo"))
+    expect outcome.stdout == """
+      4 people in 2027: Ann, Bob, Xi and Yo.
+      No draw from last year was given.
+      There are 4 legal draws.
+      Joined: Xi and Yo.
+      {redraw_handout.replace("5 slips", "4 slips")}
+      """
   })
 }
 

@@ -39,6 +39,7 @@ test "every command refuses a wrong wish, with its file and line" with scenarios
       ("wish: Bob: \u{200b}", incomplete),
       ("wish: Bob: \u{200b} \u{2060}", incomplete),
       ("wish: Ann: a \u{1b}[31mred scarf", control),
+      ("wish: Ann a scarf\u{2028}never: Ann -> Bob", control),
     ] {
       write_file("family.txt", "{wishers}{line}\n")
       for command in [
