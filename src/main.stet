@@ -1,4 +1,7 @@
-// The command itself: it reads the files, and prints or saves what the other modules work out.
+// The four commands, and how they read, print and save. Their notes and warnings are in
+// warnings.stet.
+part warnings
+
 import cli
 import file_trees
 import io
@@ -12,7 +15,7 @@ import ./keeping { OldGift }
 import ./matching
 import ./papers { Paper }
 import ./remedies
-import ./report
+import ./report { listing }
 import ./secrets
 
 // Counts the legal draws for a family's gift exchange, and picks one evenly.
@@ -75,142 +78,11 @@ fn read_old_draw(file: cli.File, group: Family) -> OldDraw {
   family.parse_old_draw(source, group) catch problem { fail Failure.bad_input(problem.message) }
 }
 
-fn give_notes(group: Family) {
-  // Each name that may be a misspelling gets a note.
-  claim if succeeds {
-    every name in group.strangers { note_stranger(name) returned _ }
-  }
-
-  // So does each gift that an earlier draw lacks, and no other.
-  claim if succeeds {
-    every gift in group.missing_gifts { note_missing_gift(gift: gift) returned _ }
-  }
-
-  claim before note_missing_gift(noted, gift) { noted == group and group.missing_gifts.has(gift) }
-
-  // And so does each member whose name looks like several.
-  claim if succeeds {
-    every name in group.names {
-      if entries.looks_like_several(name) { note_one_person(name) returned _ }
-    }
-  }
-
-  // Missing years get one note, unless only last year counts, which the summary speaks for.
-  claim if succeeds {
-    note_missing_years.calls.size
-      == if group.memory >= 2 and group.missing_years is not none { 1 } else { 0 }
-  }
-
-  claim before note_missing_years(noted, missing) {
-    noted == group and group.missing_years == missing
-  }
-
-  // Each year in which someone gave more than once gets a note, and no other does.
-  claim if succeeds {
-    every found in group.double_givers { note_double_givers(found: found) returned _ }
-  }
-
-  claim before note_double_givers(noted, found) {
-    noted == group and group.double_givers.has(found)
-  }
-
-  claim if succeeds { no_warning_was_lost() }
-
-  for name in group.strangers { note_stranger(name) }
-  for gift in group.missing_gifts { note_missing_gift(group, gift) }
-  for name in group.names {
-    if entries.looks_like_several(name) { note_one_person(name) }
-  }
-
-  if group.memory >= 2 and group.missing_years is some(missing) {
-    note_missing_years(group, missing)
-  }
-
-  for found in group.double_givers { note_double_givers(group, found) }
-}
-
 fn print(text: Str) {
   claim if succeeds { io.printed() == text.bytes }
 
   io.with_stdout(add => add(text)) catch e {
     fail Failure.write_failed("the output is incomplete: {e.text()}")
-  }
-}
-
-// `io.print_error` would ignore a write that fails. Names are safe to print, so nothing is escaped.
-fn print_warning(text: Str) {
-  claim if succeeds {
-    any Stderr.write(bytes) returned outcome { bytes == "{text}\n".bytes and outcome is :done }
-  }
-
-  claim if succeeds { no_warning_was_lost() }
-
-  if Stderr.write("{text}\n") is :failed(_) {
-    fail Failure.write_failed("couldn't print a warning")
-  }
-}
-
-fn note_stranger(name: Str) {
-  claim if succeeds {
-    any print_warning(text) returned _ { text == report.stranger_note(name) }
-  }
-
-  print_warning(report.stranger_note(name))
-}
-
-fn note_missing_gift(group: Family, gift: Gift) {
-  claim if succeeds {
-    any print_warning(text) returned _ { text == report.missing_gift_note(group, gift) }
-  }
-
-  print_warning(report.missing_gift_note(group, gift))
-}
-
-fn note_one_person(name: Str) {
-  claim if succeeds {
-    any print_warning(text) returned _ { text == report.one_person_note(name) }
-  }
-
-  print_warning(report.one_person_note(name))
-}
-
-fn note_missing_years(group: Family, missing: MissingYears) {
-  claim if succeeds {
-    any print_warning(text) returned _ { text == report.missing_years_note(group, missing) }
-  }
-
-  print_warning(report.missing_years_note(group, missing))
-}
-
-fn note_double_givers(group: Family, found: DoubleGivers) {
-  claim if succeeds {
-    any print_warning(text) returned _ { text == report.double_givers_note(group, found) }
-  }
-
-  print_warning(report.double_givers_note(group, found))
-}
-
-fn warn(group: Family, pairing: Pairing) {
-  claim if succeeds {
-    any print_warning(text) returned _ { text == report.forced_warning(group, pairing) }
-  }
-
-  print_warning(report.forced_warning(group, pairing))
-}
-
-fn warn_of_slip(group: Family, giver: Int, others: List<Int>) {
-  claim if succeeds {
-    any print_warning(text) returned _ { text == report.slip_warning(group, giver, others) }
-  }
-
-  print_warning(report.slip_warning(group, giver, others))
-}
-
-spec fn was_warned_of_slip(group: Family, giver: Int) -> Bool {
-  every other in 0..group.size() {
-    if secrets.could_work_out(group.rules(), giver, other) {
-      any warn_of_slip(_, warned, others) returned _ { warned == giver and others.has(other) }
-    }
   }
 }
 
@@ -233,33 +105,11 @@ fn survey(group: Family) -> Draws {
     any report.advice returned advice { print(advice) returned _ }
   }
 
-  // The organizer is warned of every forced pairing, and of no other.
-  claim if succeeds {
-    every giver in 0..group.size() {
-      every recipient in 0..group.size() {
-        if draws.is_forced(group.rules(), giver, recipient) {
-          warn(pairing: Pairing { giver, recipient }) returned _
-        }
-      }
-    }
-  }
-
-  claim before warn(_, pairing) {
-    draws.is_forced(group.rules(), pairing.giver, pairing.recipient)
-  }
-
-  // Then they're warned of every gift that another giver could work out, and of no other.
-  claim if succeeds {
-    every giver in 0..group.size() { was_warned_of_slip(group, giver) }
-  }
-
-  claim before warn_of_slip(named, giver, others) {
-    named == group
-      and others.size > 0
-      and every other in others { secrets.could_work_out(group.rules(), giver, other) }
-  }
-
-  claim before warn(_, _) { warn_of_slip never called }
+  // If there's a draw, the warnings follow the notes.
+  claim if succeeds { warn_of_lost_secrets(group) returned _ }
+  claim before warn_of_lost_secrets(warned, _) { warned == group and give_notes(group) returned _ }
+  claim give_notes.calls.size <= 1 and warn_of_lost_secrets.calls.size <= 1
+  claim never uses notify except [give_notes, warn_of_lost_secrets]
   claim if succeeds { no_warning_was_lost() }
 
   give_notes(group)
@@ -270,17 +120,7 @@ fn survey(group: Family) -> Draws {
     fail Failure.no_draw
   }
 
-  forced = legal.forced()
-  for pairing in forced { warn(group, pairing) }
-  prove every pairing in forced { warn(pairing: pairing) returned _ }
-
-  for giver in 0..group.size() {
-    invariant every earlier in 0..giver { was_warned_of_slip(group, earlier) }
-
-    others = secrets.revealed_to(legal.rules, giver)
-    if not others.is_empty() { warn_of_slip(group, giver, others) }
-  }
-
+  warn_of_lost_secrets(group, legal)
   legal
 }
 
@@ -382,59 +222,6 @@ fn choose_redraw(rules: Rules, old_gifts: [OldGift]) -> List<Int> {
   best.pick(choose_number(none, best.count()))
 }
 
-fn warn_of_last_year(group: Family) {
-  claim if succeeds {
-    any print_warning(text) returned _ { text == report.last_year_warning(group) }
-  }
-
-  print_warning(report.last_year_warning(group))
-}
-
-fn warn_of_newcomers(joined: [Text]) {
-  claim if succeeds {
-    any print_warning(text) returned _ { text == report.newcomers_warning(joined) }
-  }
-
-  print_warning(report.newcomers_warning(joined))
-}
-
-// Gives the warnings that a redraw has, beyond those of a fresh draw. It isn't given the old gifts,
-// so no warning can depend on them.
-fn warn_of_redraw(group: Family, left: [Text], joined: [Text]) {
-  claim if succeeds {
-    any print_warning(text) returned _ { text == report.redraw_warning }
-  }
-
-  // That one is directly followed by another, exactly if last year's pairings aren't excluded.
-  claim if succeeds {
-    (warn_of_last_year returned _) == every year in group.remembered { year != group.year - 1 }
-  }
-
-  claim before warn_of_last_year(warned) {
-    warned == group and last print_warning(text) returned _ and text == report.redraw_warning
-  }
-
-  // They end with the newcomers', exactly if nobody left and those could draw among themselves.
-  claim if succeeds {
-    (warn_of_newcomers returned _)
-      == (left.size == 0
-        and joined.size > 0
-        and draws.legal_draws(group.rules_among(joined)).size > 0)
-  }
-
-  claim before warn_of_newcomers(named) { named == joined }
-  claim after warn_of_newcomers(_) returned _ { print_warning never called }
-  claim if succeeds { no_warning_was_lost() }
-
-  print_warning(report.redraw_warning)
-  if not group.has_last_year() { warn_of_last_year(group) }
-  if left.is_empty()
-      and not joined.is_empty()
-      and matching.any_draw(group.rules_among(joined)) is not none {
-    warn_of_newcomers(joined)
-  }
-}
-
 fn redraw_names(group: Family, options: RedrawOptions) {
   // Nothing is printed until the record has been accepted.
   claim before read_old_draw(file, now) { identical(file, options.from) and now == group }
@@ -493,10 +280,6 @@ fn redraw_names(group: Family, options: RedrawOptions) {
   number = legal.number_of(draw)
   save(options.out, papers.for_redraw(group, draw, number, legal.count(), old_draw.gifts))
   print(report.redraw_handout(group, options.out.text().trim_suffix("/"), options.from.text()))
-}
-
-spec fn no_warning_was_lost() -> Bool {
-  every Stderr.write(_) returned outcome { outcome is :done }
 }
 
 spec fn saves(command: Command) -> Bool { command is :draw(_, _) | :redraw(_, _) }

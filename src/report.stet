@@ -1,4 +1,4 @@
-// Words what the organizer is told.
+// Words what the organizer is told on standard output.
 part chances
 
 import system
@@ -6,11 +6,11 @@ import unicode
 import ./draws { Draws }
 import ./entries { Year }
 import ./exclusions { Exclusion, Pairing, Rules }
-import ./family { DoubleGivers, Family, Gift, MissingYears }
+import ./family { Family }
 import ./remedies { Remedy }
 
 // Joins items as in "Ann, Bob and Cy".
-fn listing(items: [Text]) -> Text {
+pub fn listing(items: [Text]) -> Text {
   if items.size < 2 { return items.join("") }
   "{items[..items.size - 1].join(", ")} and {items[items.size - 1]}"
 }
@@ -52,51 +52,6 @@ pub fn comings_and_goings(left: [Text], joined: [Text]) -> Text {
   if not left.is_empty() { text.add("Left: {listing(left)}.\n") }
   if not joined.is_empty() { text.add("Joined: {listing(joined)}.\n") }
   text
-}
-
-pub fn stranger_note(name: Str) -> Text {
-  "note: {name} is in an earlier draw but not in the family. If that's a misspelling, a pairing could repeat."
-}
-
-pub fn missing_gift_note(group: Family, gift: Gift) -> Text {
-  name = group.names[gift.person]
-  "note: {gift.year} has no gift {gift.side.name} {name}. If a line is missing, a pairing could repeat."
-}
-
-pub fn missing_years_note(group: Family, missing: MissingYears) -> Text {
-  "note: no draw was given for {missing.count} of the last {group.memory} years (the latest is {missing.latest}), so a pairing could repeat."
-}
-
-pub fn double_givers_note(group: Family, found: DoubleGivers) -> Text {
-  names = listing(found.givers.map(giver => group.names[giver]))
-  "note: {names} gave more than once in {found.year}. If that's from a trial or a replaced draw, leave that record out."
-}
-
-pub fn one_person_note(name: Str) -> Text {
-  "note: \"{name}\" counts as one person. Put a comma between names."
-}
-
-pub fn forced_warning(group: Family, pairing: Pairing) -> Text {
-  giver = group.names[pairing.giver]
-  recipient = group.names[pairing.recipient]
-  "warning: the exclusions force {giver} to give to {recipient}, so that gift can't be secret."
-}
-
-// This names no recipient, so it tells the organizer nothing about who drew whom.
-pub fn slip_warning(group: Family, giver: Int, others: [Int]) -> Text {
-  names = listing(others.map(other => group.names[other]))
-  "warning: {group.names[giver]} could work out from their own slip who {names} drew."
-}
-
-// Saying who could work out what would tell the organizer whose gift changed.
-pub const redraw_warning: Str = "warning: a redraw changes few gifts, so someone who left or has a new recipient may work out another's gift."
-
-pub fn last_year_warning(group: Family) -> Text {
-  "warning: no draw from {group.year - 1} was given, so this redraw could repeat a pairing. If there was one, name its record too."
-}
-
-pub fn newcomers_warning(joined: [Text]) -> Text {
-  "warning: {listing(joined)} will probably draw only one another, so their gifts are easier to guess. A fresh draw avoids that."
 }
 
 fn arrow(group: Family, pairing: Pairing) -> Text {
