@@ -44,45 +44,68 @@ RedrawOptions is cli.Cli { from as "--from RECORD", out as "-o --out FOLDER" }
 // The ways that a run can fail. A text is the message for the user.
 type Failure = no_draw | bad_input(Text) | write_failed(Text)
 
-spec fn was_read(file: cli.File, text: Text) -> Bool {
-  any io.read_text(path, _) returned contents { path == file.path() and contents == text }
-}
+spec fn saves(command: Command) -> Bool { command is :draw(_, _) | :redraw(_, _) }
 
-fn read_source(file: cli.File) -> Source {
-  claim if succeeds { was_read(file, result.text) }
-
-  text = io.read_text(file.path()) catch e { fail Failure.bad_input(e.unquoted()) }
-  Source { name: file.text(), text }
-}
-
-fn read_family(files: Files) -> Family {
-  // The family comes from the text of every file that was named.
-  claim if succeeds { family.parse returned result }
-  claim before family.parse(sources) {
-    sources.size == files.size and every at, source in sources { was_read(files[at], source.text) }
+fn main() -> u8 {
+  // A draw or a redraw that exits with 0 has been saved, and there's no other way to write a file.
+  claim if result == 0 {
+    save returned _ or not (any cli.read<Command> returned command { saves(command) })
   }
 
-  var sources = List<Source>()
-  for file in files { sources.push(read_source(file)) }
-  family.parse(sources) catch problem { fail Failure.bad_input(problem.message) }
-}
+  claim never uses files except [files.read, save]
+  claim never uses save except [draw_names, redraw_names]
 
-fn read_old_draw(file: cli.File, group: Family) -> OldDraw {
-  claim if succeeds {
-    family.parse_old_draw returned result and result.gifts.size == group.size()
+  command = cli.read<Command>("giftdraw") catch e { return cli.report(e) }
+  run(command) catch failure {
+    return match failure {
+      :no_draw => 1
+      :bad_input(message) => report_error(2, message)
+      :write_failed(message) => report_error(3, message)
+    }
   }
 
-  claim before family.parse_old_draw(source, now) { was_read(file, source.text) and now == group }
-
-  source = read_source(file)
-  family.parse_old_draw(source, group) catch problem { fail Failure.bad_input(problem.message) }
+  0
 }
 
-fn print(text: Str) {
-  claim if succeeds { io.printed() == text.bytes }
+fn run(command: Command) {
+  // Only `draw` and `redraw` save anything, and it's for the family in the files that were named.
+  claim before save(_, _) { saves(command) }
+  claim before draw_names(group, options) {
+    command is :draw(files, asked)
+      and identical(options, asked)
+      and any read_family(named) returned read { identical(named, files) and read == group }
+  }
 
-  io.with_stdout(add => add(text)) catch e {
-    fail Failure.write_failed("the output is incomplete: {e.text()}")
+  claim before redraw_names(group, options) {
+    command is :redraw(files, asked)
+      and identical(options, asked)
+      and any read_family(named) returned read { identical(named, files) and read == group }
+  }
+
+  claim if succeeds and saves(command) { save returned _ }
+  claim if succeeds and command is :chances(_) {
+    any report.chances returned table { print(table) returned _ }
+  }
+
+  // Every command gives the count and the warnings for the family that it read.
+  claim if succeeds { survey returned _ }
+  claim before survey(group) { read_family returned group }
+
+  // If a warning or a note is lost, nothing is saved and the run fails.
+  claim before save(_, _) { no_warning_was_lost() }
+  claim if succeeds { no_warning_was_lost() }
+
+  // They all come before a draw is picked, so none can depend on it, or follow the save.
+  claim before Stderr.write(_) { choose_number never called and save never called }
+
+  match command {
+    :check(files) => _ = survey(read_family(files))
+    :chances(files) => {
+      group = read_family(files)
+      print(report.chances(group, survey(group)))
+    }
+    :draw(files, options) => draw_names(read_family(files), options)
+    :redraw(files, options) => redraw_names(read_family(files), options)
   }
 }
 
@@ -124,49 +147,6 @@ fn survey(group: Family) -> Draws {
   legal
 }
 
-fn choose_number(asked: Int?, count: Int) -> Int {
-  require count > 0
-  claim if succeeds { 1 <= result <= count }
-  claim if succeeds and asked is some(number) { result == number }
-
-  // Otherwise it's one even choice among all the numbers.
-  claim if asked is none {
-    succeeds
-      and Random.below.calls.size == 1
-      and any Random.below(n) returned r { n == count and result == r + 1 }
-  }
-
-  number = asked else return Random.below(count) + 1
-  if not 1 <= number <= count {
-    fail Failure.bad_input("--number has to be from 1 to {count}")
-  }
-
-  number
-}
-
-// The folder is private to the user, appears whole or not at all, and never replaces anything.
-fn save(out: cli.File, files: [Paper]) {
-  claim before file_trees.save_tree_with(folder, options, _) {
-    folder == out.path() and options.mode == 0o600 and not options.replace_target
-  }
-
-  claim if succeeds { file_trees.save_tree_with returned _ }
-  claim if succeeds {
-    every paper in files { file_trees.TreeWriter.add_file(name: paper.path) returned _ }
-  }
-
-  options = system.TreeOptions { max_total_bytes: files.sum(paper => paper.text.size), mode: 0o600 }
-  file_trees.save_tree_with(out.path(), options, (edit tree) => {
-    for paper in files { tree.add_file(paper.path, fill: add => add(paper.text)) }
-  }) catch e {
-    if e.code == "exists" {
-      fail Failure.write_failed("{out.text()} already exists, and a draw is never written over")
-    }
-
-    fail Failure.write_failed("couldn't save the draw: {e.operator_message()}")
-  }
-}
-
 fn draw_names(group: Family, options: DrawOptions) {
   // One number is chosen from among all the legal draws, and the slips are for that number's draw.
   spec all = draws.legal_draws(group.rules())
@@ -198,28 +178,24 @@ fn draw_names(group: Family, options: DrawOptions) {
   print(report.handout(group, options.out.text().trim_suffix("/")))
 }
 
-fn choose_redraw(rules: Rules, old_gifts: [OldGift]) -> List<Int> {
-  proved require old_gifts.size == rules.size and draws.legal_draws(rules).size > 0
-  claim if succeeds {
-    exclusions.is_legal(rules, result) and keeping.keeps_most(rules, old_gifts, result)
+fn choose_number(asked: Int?, count: Int) -> Int {
+  require count > 0
+  claim if succeeds { 1 <= result <= count }
+  claim if succeeds and asked is some(number) { result == number }
+
+  // Otherwise it's one even choice among all the numbers.
+  claim if asked is none {
+    succeeds
+      and Random.below.calls.size == 1
+      and any Random.below(n) returned r { n == count and result == r + 1 }
   }
 
-  // It's one even choice from a list that has each such draw once.
-  claim choose_number.calls.size <= 1
-  claim if succeeds {
-    any keeping.narrow(_, _) returned narrowed {
-      keeping.leaves_the_best(narrowed, rules, old_gifts)
-        and any choose_number(asked, count) returned chosen {
-          asked is none
-            and count == draws.legal_draws(narrowed).size
-            and draws.legal_draws(narrowed).get(chosen - 1) == result
-        }
-    }
+  number = asked else return Random.below(count) + 1
+  if not 1 <= number <= count {
+    fail Failure.bad_input("--number has to be from 1 to {count}")
   }
 
-  best = Draws.of(keeping.narrow(rules, old_gifts))
-  proof draws.each_listed_draw_is_legal(rules)
-  best.pick(choose_number(none, best.count()))
+  number
 }
 
 fn redraw_names(group: Family, options: RedrawOptions) {
@@ -282,47 +258,69 @@ fn redraw_names(group: Family, options: RedrawOptions) {
   print(report.redraw_handout(group, options.out.text().trim_suffix("/"), options.from.text()))
 }
 
-spec fn saves(command: Command) -> Bool { command is :draw(_, _) | :redraw(_, _) }
-
-fn run(command: Command) {
-  // Only `draw` and `redraw` save anything, and it's for the family in the files that were named.
-  claim before save(_, _) { saves(command) }
-  claim before draw_names(group, options) {
-    command is :draw(files, asked)
-      and identical(options, asked)
-      and any read_family(named) returned read { identical(named, files) and read == group }
+fn choose_redraw(rules: Rules, old_gifts: [OldGift]) -> List<Int> {
+  proved require old_gifts.size == rules.size and draws.legal_draws(rules).size > 0
+  claim if succeeds {
+    exclusions.is_legal(rules, result) and keeping.keeps_most(rules, old_gifts, result)
   }
 
-  claim before redraw_names(group, options) {
-    command is :redraw(files, asked)
-      and identical(options, asked)
-      and any read_family(named) returned read { identical(named, files) and read == group }
-  }
-
-  claim if succeeds and saves(command) { save returned _ }
-  claim if succeeds and command is :chances(_) {
-    any report.chances returned table { print(table) returned _ }
-  }
-
-  // Every command gives the count and the warnings for the family that it read.
-  claim if succeeds { survey returned _ }
-  claim before survey(group) { read_family returned group }
-
-  // If a warning or a note is lost, nothing is saved and the run fails.
-  claim before save(_, _) { no_warning_was_lost() }
-  claim if succeeds { no_warning_was_lost() }
-
-  // They all come before a draw is picked, so none can depend on it, or follow the save.
-  claim before Stderr.write(_) { choose_number never called and save never called }
-
-  match command {
-    :check(files) => _ = survey(read_family(files))
-    :chances(files) => {
-      group = read_family(files)
-      print(report.chances(group, survey(group)))
+  // It's one even choice from a list that has each such draw once.
+  claim choose_number.calls.size <= 1
+  claim if succeeds {
+    any keeping.narrow(_, _) returned narrowed {
+      keeping.leaves_the_best(narrowed, rules, old_gifts)
+        and any choose_number(asked, count) returned chosen {
+          asked is none
+            and count == draws.legal_draws(narrowed).size
+            and draws.legal_draws(narrowed).get(chosen - 1) == result
+        }
     }
-    :draw(files, options) => draw_names(read_family(files), options)
-    :redraw(files, options) => redraw_names(read_family(files), options)
+  }
+
+  best = Draws.of(keeping.narrow(rules, old_gifts))
+  proof draws.each_listed_draw_is_legal(rules)
+  best.pick(choose_number(none, best.count()))
+}
+
+spec fn was_read(file: cli.File, text: Text) -> Bool {
+  any io.read_text(path, _) returned contents { path == file.path() and contents == text }
+}
+
+fn read_source(file: cli.File) -> Source {
+  claim if succeeds { was_read(file, result.text) }
+
+  text = io.read_text(file.path()) catch e { fail Failure.bad_input(e.unquoted()) }
+  Source { name: file.text(), text }
+}
+
+fn read_family(files: Files) -> Family {
+  // The family comes from the text of every file that was named.
+  claim if succeeds { family.parse returned result }
+  claim before family.parse(sources) {
+    sources.size == files.size and every at, source in sources { was_read(files[at], source.text) }
+  }
+
+  var sources = List<Source>()
+  for file in files { sources.push(read_source(file)) }
+  family.parse(sources) catch problem { fail Failure.bad_input(problem.message) }
+}
+
+fn read_old_draw(file: cli.File, group: Family) -> OldDraw {
+  claim if succeeds {
+    family.parse_old_draw returned result and result.gifts.size == group.size()
+  }
+
+  claim before family.parse_old_draw(source, now) { was_read(file, source.text) and now == group }
+
+  source = read_source(file)
+  family.parse_old_draw(source, group) catch problem { fail Failure.bad_input(problem.message) }
+}
+
+fn print(text: Str) {
+  claim if succeeds { io.printed() == text.bytes }
+
+  io.with_stdout(add => add(text)) catch e {
+    fail Failure.write_failed("the output is incomplete: {e.text()}")
   }
 }
 
@@ -331,23 +329,25 @@ fn report_error(exit_code: u8, message: Str) -> u8 {
   io.report(exit_code, "giftdraw: {system.unquoted_line(message)}")
 }
 
-fn main() -> u8 {
-  // A draw or a redraw that exits with 0 has been saved, and there's no other way to write a file.
-  claim if result == 0 {
-    save returned _ or not (any cli.read<Command> returned command { saves(command) })
+// The folder is private to the user, appears whole or not at all, and never replaces anything.
+fn save(out: cli.File, files: [Paper]) {
+  claim before file_trees.save_tree_with(folder, options, _) {
+    folder == out.path() and options.mode == 0o600 and not options.replace_target
   }
 
-  claim never uses files except [files.read, save]
-  claim never uses save except [draw_names, redraw_names]
+  claim if succeeds { file_trees.save_tree_with returned _ }
+  claim if succeeds {
+    every paper in files { file_trees.TreeWriter.add_file(name: paper.path) returned _ }
+  }
 
-  command = cli.read<Command>("giftdraw") catch e { return cli.report(e) }
-  run(command) catch failure {
-    return match failure {
-      :no_draw => 1
-      :bad_input(message) => report_error(2, message)
-      :write_failed(message) => report_error(3, message)
+  options = system.TreeOptions { max_total_bytes: files.sum(paper => paper.text.size), mode: 0o600 }
+  file_trees.save_tree_with(out.path(), options, (edit tree) => {
+    for paper in files { tree.add_file(paper.path, fill: add => add(paper.text)) }
+  }) catch e {
+    if e.code == "exists" {
+      fail Failure.write_failed("{out.text()} already exists, and a draw is never written over")
     }
-  }
 
-  0
+    fail Failure.write_failed("couldn't save the draw: {e.operator_message()}")
+  }
 }
