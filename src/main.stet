@@ -216,6 +216,10 @@ fn redraw_names(group: Family, options: RedrawOptions) {
 
   claim before survey(_) { warn_of_redraw never called }
 
+  // They're the last, so nothing else comes between them and the choice of a draw.
+  claim warn_of_redraw.calls.size <= 1
+  claim after warn_of_redraw returned _ { Stderr.write never called }
+
   // One draw is chosen, for this family and its old gifts, once every warning has been given.
   claim choose_redraw.calls.size <= 1
   claim before choose_redraw(rules, old_gifts) {
