@@ -3,7 +3,7 @@
 import random { Rng }
 import ./entries { Memory, Year }
 import ./exclusions { Exclusion, Pairing }
-import ./family { DoubleGivers, Family, Gift, MissingYears, Origin, Source }
+import ./family { DoubleGivers, Doubts, Family, Gift, MissingYears, Origin, Source }
 
 pub type FamilySize = Int where 2 <= it <= 20
 
@@ -189,10 +189,12 @@ fn meaning(
     origins,
     remembered: remembered.sorted(),
     forgotten: forgotten.sorted(),
-    strangers,
-    missing_gifts: remembered.sorted().flat_map(earlier => gifts_missing(facts, size, earlier)),
-    missing_years: missing.max().map(latest => MissingYears { count: missing.size, latest }),
-    double_givers: remembered.sorted().filter_map(earlier => double_givers(facts, size, earlier)),
+    doubts: Doubts {
+      strangers,
+      missing_gifts: remembered.sorted().flat_map(earlier => gifts_missing(facts, size, earlier)),
+      missing_years: missing.max().map(latest => MissingYears { count: missing.size, latest }),
+      double_givers: remembered.sorted().filter_map(earlier => double_givers(facts, size, earlier)),
+    },
   }
 }
 

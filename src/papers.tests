@@ -39,7 +39,7 @@ test "next year, the record excludes just the pairings that were drawn" {
   number = each(1..=44)
   draw = Draws.of(sample().rules()).pick(number)
   next = family_of("year: 2028\n{people}{papers_of(number)[5].text}")
-  expect next.strangers.is_empty() and next.missing_gifts.is_empty()
+  expect next.doubts.strangers.is_empty() and next.doubts.missing_gifts.is_empty()
   expect next.exclusions == List.filled_by(5, giver => repeat(2027, giver, draw[giver]))
 }
 
@@ -51,7 +51,7 @@ fn expect_record_reads_back(group: Family, draw: [Int]) {
     Source { name: "record", text: for_draw(group, draw, 1, 1)[draw.size].text },
   ])
   last = draw.size - 1
-  expect next.strangers.is_empty() and next.missing_gifts.is_empty()
+  expect next.doubts.strangers.is_empty() and next.doubts.missing_gifts.is_empty()
   expect next.exclusions
     == List.filled_by(draw.size, giver => repeat(group.year, last - giver, last - draw[giver]))
 }

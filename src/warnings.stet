@@ -68,12 +68,12 @@ fn notify(group: Family, notice: Notice) {
 fn give_notes(group: Family) {
   // Each name that may be a misspelling gets a note.
   claim if succeeds {
-    every name in group.strangers { notify(notice: :stranger(name)) returned _ }
+    every name in group.doubts.strangers { notify(notice: :stranger(name)) returned _ }
   }
 
   // So does each gift that an earlier draw lacks.
   claim if succeeds {
-    every gift in group.missing_gifts { notify(notice: :missing_gift(gift)) returned _ }
+    every gift in group.doubts.missing_gifts { notify(notice: :missing_gift(gift)) returned _ }
   }
 
   // And so does each member whose name looks like several.
@@ -84,42 +84,42 @@ fn give_notes(group: Family) {
   }
 
   // Missing years get one note, unless only last year counts, which the summary speaks for.
-  claim if succeeds and group.memory >= 2 and group.missing_years is some(missing) {
+  claim if succeeds and group.memory >= 2 and group.doubts.missing_years is some(missing) {
     notify(notice: :missing_years(missing)) returned _
   }
 
   // Each year in which someone gave more than once gets a note.
   claim if succeeds {
-    every found in group.double_givers { notify(notice: :double_givers(found)) returned _ }
+    every found in group.doubts.double_givers { notify(notice: :double_givers(found)) returned _ }
   }
 
   // Nothing else does, and the missing years get no second one.
   claim before notify(noted, notice) {
     noted == group and match notice {
-      :stranger(name) => group.strangers.has(name)
-      :missing_gift(gift) => group.missing_gifts.has(gift)
+      :stranger(name) => group.doubts.strangers.has(name)
+      :missing_gift(gift) => group.doubts.missing_gifts.has(gift)
       :one_person(name) => group.names.has(name) and entries.looks_like_several(name)
       :missing_years(missing) => group.memory >= 2
-        and group.missing_years == missing
+        and group.doubts.missing_years == missing
         and every notify(_, earlier) returned _ { earlier is not :missing_years(_) }
-      :double_givers(found) => group.double_givers.has(found)
+      :double_givers(found) => group.doubts.double_givers.has(found)
       else => false
     }
   }
 
   claim if succeeds { no_warning_was_lost() }
 
-  for name in group.strangers { notify(group, :stranger(name)) }
-  for gift in group.missing_gifts { notify(group, :missing_gift(gift)) }
+  for name in group.doubts.strangers { notify(group, :stranger(name)) }
+  for gift in group.doubts.missing_gifts { notify(group, :missing_gift(gift)) }
   for name in group.names {
     if entries.looks_like_several(name) { notify(group, :one_person(name)) }
   }
 
-  if group.memory >= 2 and group.missing_years is some(missing) {
+  if group.memory >= 2 and group.doubts.missing_years is some(missing) {
     notify(group, :missing_years(missing))
   }
 
-  for found in group.double_givers { notify(group, :double_givers(found)) }
+  for found in group.doubts.double_givers { notify(group, :double_givers(found)) }
 }
 
 spec fn was_warned_of_slip(group: Family, giver: Int) -> Bool {
