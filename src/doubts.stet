@@ -6,14 +6,14 @@ pub data Doubts {
   // The names in the remembered draws that aren't in the family: they've left or are misspelled.
   strangers: List<Text>,
   // The gifts that a remembered draw lacks, though it has that person on the other side.
-  missing_gifts: List<Gift>,
+  missing_gifts: List<GiftEnd>,
   missing_years: MissingYears?,
   // One for each remembered year that has any, oldest first.
   double_givers: List<DoubleGivers>,
 }
 
-// A gift from or to one family member, in one year.
-pub data Gift { year: Year, side: Side, person: Int }
+// One end of a gift: a family member gives in that year, or receives.
+pub data GiftEnd { year: Year, side: Side, person: Int }
 pub type Side = from | to
 
 // Of the years that count, how many have no line at all, and the latest of those.
@@ -55,38 +55,38 @@ fn strangers_in(lines: [Line], roster: Roster, remembered: [Year]) -> List<Text>
   strangers
 }
 
-fn gifts_in(lines: [Line], roster: Roster) -> Set<Gift> {
-  claim every gift: Gift { result.has(gift) == has_gift(lines, roster.names, gift) }
+fn gift_ends_in(lines: [Line], roster: Roster) -> Set<GiftEnd> {
+  claim every end: GiftEnd { result.has(end) == has_end(lines, roster.names, end) }
 
-  var gifts = Set<Gift>()
+  var ends = Set<GiftEnd>()
   for at, line in lines {
-    invariant every gift: Gift { gifts.has(gift) == has_gift(lines[..at], roster.names, gift) }
+    invariant every end: GiftEnd { ends.has(end) == has_end(lines[..at], roster.names, end) }
 
     :drew(year, giver, recipient) = line.entry else continue
-    if roster.find(giver) is some(person) { gifts.add(Gift { year, side: :from, person }) }
-    if roster.find(recipient) is some(person) { gifts.add(Gift { year, side: :to, person }) }
+    if roster.find(giver) is some(person) { ends.add(GiftEnd { year, side: :from, person }) }
+    if roster.find(recipient) is some(person) { ends.add(GiftEnd { year, side: :to, person }) }
   }
 
-  gifts
+  ends
 }
 
-fn gifts_missing_from(lines: [Line], roster: Roster, remembered: [Year]) -> List<Gift> {
+fn gifts_missing_from(lines: [Line], roster: Roster, remembered: [Year]) -> List<GiftEnd> {
   claim are_the_missing_gifts(result, lines, roster.names, remembered)
 
-  gifts = gifts_in(lines, roster)
-  var missing = List<Gift>()
+  ends = gift_ends_in(lines, roster)
+  var missing = List<GiftEnd>()
   for at, year in remembered {
     for person in 0..roster.names.size {
-      invariant every gift: Gift {
-        missing.has(gift)
-          == ((remembered[..at].has(gift.year) or (gift.year == year and gift.person < person))
-            and lacks_gift(lines, roster.names, gift))
+      invariant every end: GiftEnd {
+        missing.has(end)
+          == ((remembered[..at].has(end.year) or (end.year == year and end.person < person))
+            and lacks_end(lines, roster.names, end))
       }
 
-      given = Gift { year, side: :from, person }
-      received = Gift { year, side: :to, person }
-      if gifts.has(received) and not gifts.has(given) { missing.push(given) }
-      if gifts.has(given) and not gifts.has(received) { missing.push(received) }
+      given = GiftEnd { year, side: :from, person }
+      received = GiftEnd { year, side: :to, person }
+      if ends.has(received) and not ends.has(given) { missing.push(given) }
+      if ends.has(given) and not ends.has(received) { missing.push(received) }
     }
   }
 
@@ -111,35 +111,34 @@ fn years_missing_from(remembered: [Year], year: Year, memory: Memory) -> Missing
   MissingYears { count: memory - remembered.size, latest }
 }
 
-// Returns the gifts from a member that have more than one recipient.
-fn doubled_gifts_in(lines: [Line], roster: Roster) -> Set<Gift> {
-  claim every gift: Gift {
-    result.has(gift)
-      == (gift.side is :from and gives_twice(lines, roster.names, gift.year, gift.person))
+data Giver { year: Year, person: Int }
+
+fn givers_to_several(lines: [Line], roster: Roster) -> Set<Giver> {
+  claim every giver: Giver {
+    result.has(giver) == gives_twice(lines, roster.names, giver.year, giver.person)
   }
 
-  var first_recipients = Map<Gift, Text>(), doubled = Set<Gift>()
+  var first_recipients = Map<Giver, Text>(), found = Set<Giver>()
   for at, line in lines {
     invariant has_first_recipients(first_recipients, lines[..at], roster.names)
-    invariant every gift: Gift {
-      doubled.has(gift)
-        == (gift.side is :from and gives_twice(lines[..at], roster.names, gift.year, gift.person))
+    invariant every giver: Giver {
+      found.has(giver) == gives_twice(lines[..at], roster.names, giver.year, giver.person)
     }
 
-    :drew(year, giver, recipient) = line.entry else continue
-    person = roster.find(giver) else continue
-    gift = Gift { year, side: :from, person }
+    :drew(year, name, recipient) = line.entry else continue
+    person = roster.find(name) else continue
+    giver = Giver { year, person }
     key = entries.name_key(recipient)
-    if first_recipients.get_or_insert(gift, key) != key { doubled.add(gift) }
+    if first_recipients.get_or_insert(giver, key) != key { found.add(giver) }
   }
 
-  doubled
+  found
 }
 
 fn double_givers_in(lines: [Line], roster: Roster, remembered: [Year]) -> List<DoubleGivers> {
   claim are_the_double_givers(result, lines, roster.names, remembered)
 
-  doubled = doubled_gifts_in(lines, roster)
+  to_several = givers_to_several(lines, roster)
   var list = List<DoubleGivers>()
   for at, year in remembered {
     invariant are_the_double_givers(list, lines, roster.names, remembered[..at])
@@ -149,7 +148,7 @@ fn double_givers_in(lines: [Line], roster: Roster, remembered: [Year]) -> List<D
       invariant givers
         == range_list(0, person).filter(each => gives_twice(lines, roster.names, year, each))
 
-      if doubled.has(Gift { year, side: :from, person }) { givers.push(person) }
+      if to_several.has(Giver { year, person }) { givers.push(person) }
     }
 
     if not givers.is_empty() { list.push(DoubleGivers { year, givers }) }

@@ -9,10 +9,10 @@ test "a stranger in a remembered draw is noted" {
 test "each remembered year is searched for missing gifts by itself, and no older one is" {
   history = "2026: Bob -> Ann\n2025: ann -> Bob\n2024: Cy -> Ann\nnever: Ann -> Cy"
   expect family_of("{three}remember: 2\n{history}").doubts.missing_gifts == [
-    Gift { year: 2025, side: :to, person: 0 },
-    Gift { year: 2025, side: :from, person: 1 },
-    Gift { year: 2026, side: :from, person: 0 },
-    Gift { year: 2026, side: :to, person: 1 },
+    GiftEnd { year: 2025, side: :to, person: 0 },
+    GiftEnd { year: 2025, side: :from, person: 1 },
+    GiftEnd { year: 2026, side: :from, person: 0 },
+    GiftEnd { year: 2026, side: :to, person: 1 },
   ]
 }
 

@@ -10,7 +10,7 @@ import unix { Stderr }
 import ./draws { Draws }
 import ./entries
 import ./exclusions { Pairing, Rules }
-import ./family { DoubleGivers, Family, Gift, MissingYears, OldDraw, Source }
+import ./family { DoubleGivers, Family, GiftEnd, MissingYears, OldDraw, Source }
 import ./keeping { OldGift }
 import ./matching
 import ./papers { Paper }

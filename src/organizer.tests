@@ -3,7 +3,7 @@
 import random { Rng }
 import ./entries { Memory, Year }
 import ./exclusions { Exclusion, Pairing }
-import ./family { DoubleGivers, Doubts, Family, Gift, MissingYears, Origin, Source }
+import ./family { DoubleGivers, Doubts, Family, GiftEnd, MissingYears, Origin, Source }
 
 pub type FamilySize = Int where 2 <= it <= 20
 
@@ -198,14 +198,14 @@ fn meaning(
   }
 }
 
-fn gifts_missing(facts: [Fact], size: Int, year: Year) -> List<Gift> {
-  var missing = List<Gift>()
+fn gifts_missing(facts: [Fact], size: Int, year: Year) -> List<GiftEnd> {
+  var missing = List<GiftEnd>()
   for person in 0..size {
     gives = facts.any(fact => fact is :drew(y, pairing) and y == year and pairing.giver == person)
     receives =
       facts.any(fact => fact is :drew(y, pairing) and y == year and pairing.recipient == person)
     if gives != receives {
-      missing.push(Gift { year, side: if gives { :to } else { :from }, person })
+      missing.push(GiftEnd { year, side: if gives { :to } else { :from }, person })
     }
   }
 

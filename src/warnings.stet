@@ -8,7 +8,7 @@ part of main
 // reading its words.
 type Notice =
   | stranger(name: Text)
-  | missing_gift(Gift)
+  | missing_gift(GiftEnd)
   | one_person(name: Text)
   | missing_years(MissingYears)
   | double_givers(DoubleGivers)
@@ -22,7 +22,7 @@ fn Notice.line(self, group: Family) -> Text {
   names = group.names
   match self {
     :stranger(name) => "note: {name} is in an earlier draw but not in the family. If that's a misspelling, a pairing could repeat."
-    :missing_gift(gift) => "note: {gift.year} has no gift {gift.side.name} {names[gift.person]}. If a line is missing, a pairing could repeat."
+    :missing_gift(end) => "note: {end.year} has no gift {end.side.name} {names[end.person]}. If a line is missing, a pairing could repeat."
     :one_person(name) => "note: \"{name}\" counts as one person. Put a comma between names."
     :missing_years(missing) => "note: no draw was given for {missing.count} of the last {group.memory} years (the latest is {missing.latest}), so a pairing could repeat."
     :double_givers(found) => "note: {listing(found.givers.map(giver => names[giver]))} gave more than once in {found.year}. If that's from a trial or a replaced draw, leave that record out."
@@ -73,7 +73,7 @@ fn give_notes(group: Family) {
 
   // So does each gift that an earlier draw lacks.
   claim if succeeds {
-    every gift in group.doubts.missing_gifts { notify(notice: :missing_gift(gift)) returned _ }
+    every end in group.doubts.missing_gifts { notify(notice: :missing_gift(end)) returned _ }
   }
 
   // And so does each member whose name looks like several.
@@ -97,7 +97,7 @@ fn give_notes(group: Family) {
   claim before notify(noted, notice) {
     noted == group and match notice {
       :stranger(name) => group.doubts.strangers.has(name)
-      :missing_gift(gift) => group.doubts.missing_gifts.has(gift)
+      :missing_gift(end) => group.doubts.missing_gifts.has(end)
       :one_person(name) => group.names.has(name) and entries.looks_like_several(name)
       :missing_years(missing) => group.memory >= 2
         and group.doubts.missing_years == missing
@@ -110,7 +110,7 @@ fn give_notes(group: Family) {
   claim if succeeds { no_warning_was_lost() }
 
   for name in group.doubts.strangers { notify(group, :stranger(name)) }
-  for gift in group.doubts.missing_gifts { notify(group, :missing_gift(gift)) }
+  for end in group.doubts.missing_gifts { notify(group, :missing_gift(end)) }
   for name in group.names {
     if entries.looks_like_several(name) { notify(group, :one_person(name)) }
   }

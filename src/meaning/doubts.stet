@@ -34,30 +34,30 @@ spec fn notes_strangers(
 }
 
 // A line of that year has the person on that side, whoever is on the other.
-spec fn has_gift(lines: [Line], names: [Text], gift: Gift) -> Bool {
+spec fn has_end(lines: [Line], names: [Text], end: GiftEnd) -> Bool {
   any line in lines {
     line.entry is :drew(year, giver, recipient)
-      and year == gift.year
-      and is_named(names, gift.person, if gift.side is :from { giver } else { recipient })
+      and year == end.year
+      and is_named(names, end.person, if end.side is :from { giver } else { recipient })
   }
 }
 
 // That year has the person only on the other side.
-spec fn lacks_gift(lines: [Line], names: [Text], gift: Gift) -> Bool {
-  opposite = Gift { ..gift, side: if gift.side is :from { :to } else { :from } }
-  has_gift(lines, names, opposite) and not has_gift(lines, names, gift)
+spec fn lacks_end(lines: [Line], names: [Text], end: GiftEnd) -> Bool {
+  opposite = GiftEnd { ..end, side: if end.side is :from { :to } else { :from } }
+  has_end(lines, names, opposite) and not has_end(lines, names, end)
 }
 
 spec fn are_the_missing_gifts(
-  missing: [Gift],
+  missing: [GiftEnd],
   lines: [Line],
   names: [Text],
   remembered: [Year],
 ) -> Bool {
   opaque
 
-  every gift: Gift {
-    missing.has(gift) == (remembered.has(gift.year) and lacks_gift(lines, names, gift))
+  every end: GiftEnd {
+    missing.has(end) == (remembered.has(end.year) and lacks_end(lines, names, end))
   }
 }
 

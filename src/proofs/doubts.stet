@@ -2,16 +2,15 @@
 // can be counted without listing them.
 part of family
 
-// The map has each gift from a member that's in the lines, with one of the names that it went to.
-spec fn has_first_recipients(recipients: Map<Gift, Text>, lines: [Line], names: [Text]) -> Bool {
-  every gift: Gift {
-    if recipients.get(gift) is some(key) {
+// The map has each member who gives in a year, with one of the names that they gave to.
+spec fn has_first_recipients(recipients: Map<Giver, Text>, lines: [Line], names: [Text]) -> Bool {
+  every giver: Giver {
+    if recipients.get(giver) is some(key) {
       any line in lines {
-        is_gift_from(line, names, gift.year, gift.person) and recipient_key(line) == key
+        is_gift_from(line, names, giver.year, giver.person) and recipient_key(line) == key
       }
     } else {
-      gift.side is :to
-        or not any line in lines { is_gift_from(line, names, gift.year, gift.person) }
+      not any line in lines { is_gift_from(line, names, giver.year, giver.person) }
     }
   }
 }
