@@ -199,6 +199,8 @@ fn choose_number(asked: Int?, count: Int) -> Int {
 }
 
 fn redraw_names(group: Family, options: RedrawOptions) {
+  proved require family.has_accepted_names(group)
+
   // Nothing is printed until the record has been accepted.
   claim before read_old_draw(file, now) { identical(file, options.from) and now == group }
   claim before survey(surveyed) { surveyed == group and read_old_draw returned _ }
@@ -310,6 +312,7 @@ fn read_family(files: Files) -> Family {
 }
 
 fn read_old_draw(file: cli.File, group: Family) -> OldDraw {
+  proved require family.has_accepted_names(group)
   claim if succeeds {
     family.parse_old_draw returned result and result.gifts.size == group.size()
   }

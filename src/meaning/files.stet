@@ -89,6 +89,11 @@ spec fn are_all_different(names: [Text]) -> Bool {
   }
 }
 
+// This holds of any family that `parse` returns.
+pub spec fn has_accepted_names(group: Family) -> Bool {
+  are_all_different(group.names) and every name in group.names { name.size <= max_name_bytes }
+}
+
 spec fn has_draw_from(lines: [Line], year: Int) -> Bool {
   any line in lines { line.entry is :drew(earlier, _, _) and earlier == year }
 }

@@ -51,9 +51,3 @@ spec fn is_old_draw_in(old_draw: OldDraw, lines: [Line], names: [Text]) -> Bool 
     and old_draw.left == lines.filter_map(line => leaver_on(line, names))
     and old_draw.joined == names.filter(name => not gives(lines, entries.name_key(name)))
 }
-
-// The map takes each line's giver to its recipient, and has nothing else.
-spec fn has_the_gifts(recipients: Map<Text, Text>, lines: [Line]) -> Bool {
-  (every line in lines { recipients.get(giver_key(line)) == recipient_key(line) })
-    and every giver, _ in recipients { gives(lines, giver) }
-}
