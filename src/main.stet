@@ -152,19 +152,21 @@ fn draw_names(group: Family, options: DrawOptions) {
   spec all = draws.legal_draws(group.rules())
   claim choose_number.calls.size <= 1
   claim before choose_number(asked, count) { asked == options.number and count == all.size }
-  claim before papers.for_draw(_, draw, number, _) {
+  claim before papers.for_draw(_, draw, number, _, _) {
     any choose_number(_, _) returned chosen { chosen == number and all.get(chosen - 1) == draw }
   }
 
   // Slips are made only of a legal draw, and saved only once the warnings have been given.
-  claim before papers.for_draw(_, draw, _, _) {
+  claim before papers.for_draw(_, draw, _, _, _) {
     exclusions.is_legal(Rules.of(group.names.size, group.exclusions), draw)
   }
 
   claim before survey(surveyed) { surveyed == group }
   claim before save(_, files) { survey returned _ and papers.for_draw returned files }
 
-  claim before papers.for_draw(drawn_for, _, _, count) { drawn_for == group and count == all.size }
+  claim before papers.for_draw(drawn_for, _, _, count, old_gifts) {
+    drawn_for == group and count == all.size and old_gifts is none
+  }
 
   // A run that succeeds has saved them, once, where it was asked to. It doesn't say so any sooner.
   claim if succeeds { save returned _ }
@@ -233,17 +235,17 @@ fn redraw_names(group: Family, options: RedrawOptions) {
 
   // The slips are of that draw and those old gifts, and the record has the draw's ordinary number.
   spec all = draws.legal_draws(group.rules())
-  claim before papers.for_redraw(drawn_for, draw, number, count, old_gifts) {
+  claim before papers.for_draw(drawn_for, draw, number, count, old_gifts) {
     drawn_for == group
       and choose_redraw returned draw
-      and (any read_old_draw returned read { old_gifts == read.gifts })
+      and (any read_old_draw returned read { old_gifts is some(gifts) and gifts == read.gifts })
       and count == all.size
       and all.get(number - 1) == draw
   }
 
   // A run that succeeds has saved them, once, where it was asked to. It doesn't say so any sooner.
   claim before save(out, files) {
-    out.path() == options.out.path() and papers.for_redraw returned files
+    out.path() == options.out.path() and papers.for_draw returned files
   }
 
   claim if succeeds { save returned _ }
@@ -260,7 +262,7 @@ fn redraw_names(group: Family, options: RedrawOptions) {
 
   draw = choose_redraw(legal.rules, old_draw.gifts)
   number = legal.number_of(draw)
-  save(options.out, papers.for_redraw(group, draw, number, legal.count(), old_draw.gifts))
+  save(options.out, papers.for_draw(group, draw, number, legal.count(), old_draw.gifts))
   print(report.redraw_handout(group, options.out.text().trim_suffix("/"), options.from.text()))
 }
 

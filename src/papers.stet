@@ -174,48 +174,36 @@ fn record(group: Family, draw: [Int], number: Int, count: Int) -> Paper {
   Paper { path: "record.txt", text }
 }
 
-// `draw` is the one with this number, out of `count`.
-pub fn for_draw(group: Family, draw: [Int], number: Int, count: Int) -> List<Paper> {
-  // Each giver gets the slip for their own recipient. The one other paper is the record.
-  claim result.size == draw.size + 1
-  claim every giver, recipient in draw { result[giver] == slip(group, giver, recipient) }
-  claim every giver, recipient in draw { is_slip(result[giver], group, giver, recipient, []) }
-
-  claim is_record(result[draw.size], group, draw, number, count)
-
-  var papers = List<Paper>()
-  for giver, recipient in draw { papers.push(slip(group, giver, recipient)) }
-  papers.push(record(group, draw, number, count))
-  papers
-}
-
-// The same, except that each slip also says how it compares with the giver's old gift.
-pub fn for_redraw(
+// `draw` is the one with this number, out of `count`. `old_gifts` is none in a fresh draw.
+pub fn for_draw(
   group: Family,
   draw: [Int],
   number: Int,
   count: Int,
-  old_gifts: [OldGift],
+  old_gifts: [OldGift]? = none,
 ) -> List<Paper> {
+  // Each giver gets the slip for their own recipient and old gift. The one other paper is the
+  // record.
   claim result.size == draw.size + 1
   claim every giver, recipient in draw {
-    result[giver] == slip(group, giver, recipient, old_gifts[giver])
-  }
-
-  claim every giver, recipient in draw {
-    is_slip(
-      result[giver],
-      group,
-      giver,
-      recipient,
-      true_news(group.year, old_gifts[giver], recipient),
-    )
+    old_gift = old_gifts?.get(giver)
+    result[giver] == slip(group, giver, recipient, old_gift)
+      and is_slip(
+        result[giver],
+        group,
+        giver,
+        recipient,
+        true_news(group.year, old_gift, recipient),
+      )
   }
 
   claim is_record(result[draw.size], group, draw, number, count)
 
   var papers = List<Paper>()
-  for giver, recipient in draw { papers.push(slip(group, giver, recipient, old_gifts[giver])) }
+  for giver, recipient in draw {
+    papers.push(slip(group, giver, recipient, old_gifts.map(gifts => gifts[giver])))
+  }
+
   papers.push(record(group, draw, number, count))
   papers
 }

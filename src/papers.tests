@@ -99,8 +99,8 @@ test "no redraw's file sizes depend on either draw, or on whose gift changed" (
   group = organizer.make_up(seed, size, max_pairings: 0).meant
   same = old_gifts_of(size, shuffled(size, 0))
   old_gifts = old_gifts_of(size, shuffled(size + 1, before))
-  one = for_redraw(group, shuffled(size, 0), 1, 100_000, same)
-  other = for_redraw(group, shuffled(size, after), Int(after) + 1, 100_000, old_gifts)
+  one = for_draw(group, shuffled(size, 0), 1, 100_000, same)
+  other = for_draw(group, shuffled(size, after), Int(after) + 1, 100_000, old_gifts)
   expect one.map(paper => (paper.path, paper.text.size))
     == other.map(paper => (paper.path, paper.text.size))
 }
