@@ -60,8 +60,35 @@ spec fn gift_lines(group: Family, draw: [Int], givers: Int) -> [u8] {
   gift_lines(group, draw, givers - 1) + "{group.year}: {giver} -> {recipient}\n".bytes
 }
 
-const unchanged: Str = "This is the same as on your last slip.\n"
-const changed: Str = "This has changed, so throw your last slip away.\n"
+// What a slip says about the giver's last one.
+type News = first_draw | joined | same | changed
+
+fn news_for(old_gift: OldGift?, recipient: Int) -> News {
+  match old_gift {
+    none => :first_draw
+    some(:newcomer) => :joined
+    some(:to_member(last)) if last == recipient => :same
+    some(:to_member(_) | :to_leaver) => :changed
+  }
+}
+
+fn News.line(self, year: Int) -> Text {
+  match self {
+    :first_draw => ""
+    :joined => "If you have an earlier slip for {year}, throw it away.\n"
+    :same => "This is the same as on your last slip.\n"
+    :changed => "This has changed, so throw your last slip away.\n"
+  }
+}
+
+// A slip that's the same has to be as large as one that has changed, or a listing of the folder
+// would show whose gift changed. Who joined is no secret, so their slips may differ.
+fn News.padding(self, year: Int) -> Int {
+  if self is :same { News.changed.line(year).size - @line(year).size } else { 0 }
+}
+
+// The most bytes that any one person's name takes on a slip.
+fn room_for_name(group: Family) -> Int { group.names.map(name => name.size).max() else never }
 
 fn wish_lines(group: Family, person: Int) -> Text {
   claim result.bytes == would_like(group.names[person], group.wishes[person])
@@ -82,51 +109,56 @@ fn room_for_wishes(group: Family) -> Int {
   room
 }
 
+// The spaces at the end of a slip's gift line, and at the end of its last line.
+data Padding { after_gift: Size, at_end: Size }
+
+// Makes up for whatever is shorter on this slip than on another that the giver could have had. The
+// spaces for the wishes can be many, so they go last, where they can't push anything out of sight.
+fn padding_for(group: Family, recipient: Str, wishes: Str, news: News) -> Padding {
+  Padding {
+    after_gift: room_for_name(group) - recipient.size + news.padding(group.year),
+    at_end: room_for_wishes(group) - wishes.size,
+  }
+}
+
+// Its claim divides the text as `is_slip` does, which shows the prover where the spaces are.
+fn slip_text(
+  year: Int,
+  giver: Str,
+  recipient: Str,
+  wishes: Str,
+  news: Str,
+  padding: Padding,
+) -> Text {
+  claim result.bytes
+    == "Gift exchange {year}\n\n{giver}, you are giving a present to {recipient}.".bytes
+      + repeated_byte(' ', padding.after_gift)
+      + ("\n".bytes + wishes.bytes + "\n".bytes + news.bytes + "Keep it a secret!".bytes)
+      + repeated_byte(' ', padding.at_end)
+      + "\n".bytes
+
+  """
+    Gift exchange {year}
+
+    {giver}, you are giving a present to {recipient}.{" ".repeat(padding.after_gift)}
+    {wishes}
+    {news}Keep it a secret!{" ".repeat(padding.at_end)}
+
+    """
+}
+
 // `old_gift` is none in a fresh draw.
 pub fn slip(group: Family, giver: Int, recipient: Int, old_gift: OldGift? = none) -> Paper {
   claim is_slip(result, group, giver, recipient, true_news(group.year, old_gift, recipient))
 
-  joined = "If you have an earlier slip for {group.year}, throw it away.\n"
-  (news, shortfall) = match old_gift {
-    none => ("", 0)
-    some(:newcomer) => (joined, 0)
-    some(:to_member(last)) if last == recipient => (unchanged, changed.size - unchanged.size)
-    some(:to_member(_) | :to_leaver) => (changed, 0)
-  }
-
-  name = group.names[recipient]
-  longest = group.names.map(each => each.size).max() else never
-  padding = " ".repeat(longest - name.size + shortfall)
-
-  // These spaces can be many, so they go last, where they can't push anything out of sight.
+  (from, to) = (group.names[giver], group.names[recipient])
   wishes = wish_lines(group, recipient)
-  wish_padding = " ".repeat(room_for_wishes(group) - wishes.size)
-  paper = Paper {
-    path: "slips/{group.names[giver]}.txt",
-    text: """
-      Gift exchange {group.year}
-
-      {group.names[giver]}, you are giving a present to {name}.{padding}
-      {wishes}
-      {news}Keep it a secret!{wish_padding}
-
-      """,
+  news = news_for(old_gift, recipient)
+  padding = padding_for(group, to, wishes, news)
+  Paper {
+    path: "slips/{from}.txt",
+    text: slip_text(group.year, from, to, wishes, news.line(group.year), padding),
   }
-
-  spec opening =
-    "Gift exchange {group.year}\n\n{group.names[giver]}, you are giving a present to {name}.".bytes
-  spec closing = "\n".bytes
-    + would_like(name, group.wishes[recipient])
-    + "\n".bytes
-    + true_news(group.year, old_gift, recipient)
-    + "Keep it a secret!".bytes
-  prove paper.text.bytes
-    == opening
-      + repeated_byte(' ', padding.size)
-      + closing
-      + repeated_byte(' ', wish_padding.size)
-      + "\n".bytes
-  paper
 }
 
 // Someone who lists the folder learns nothing from a slip's name or size, except who has joined.
