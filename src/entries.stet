@@ -32,50 +32,55 @@ pub table Mistake | message: Str {
 
 // Returns none for a line that's blank, or only a comment.
 pub fn parse(line: Str) -> Entry? {
-  // What an editor shows as the next line would otherwise be lost in this one's wish or comment.
-  has_line_break = unicode.trim(line).chars.any(is_line_break)
+  (keyword, rest) = cut_keyword(line)
+  trimmed = unicode.trim(line)
 
-  // A wish's line has no comment.
-  if line.cut(':') is (label, some(rest)) and keyword_of(label) == "wish" {
-    if has_line_break { fail Mistake.control_in_wish }
-    return parse_wish(rest)
+  // What an editor shows as the next line would otherwise be lost in this one's wish or comment.
+  if trimmed.chars.any(is_line_break) {
+    fail if keyword == "wish" { Mistake.control_in_wish } else { Mistake.odd_line_break }
   }
 
-  if has_line_break { fail Mistake.odd_line_break }
+  if trimmed.is_empty() or trimmed.starts_with("#") { return none }
 
-  (content, comment) = line.cut('#')
-  if unicode.trim(content).is_empty() { return none }
-  if comment is some(text) and could_continue_a_name(text) { fail Mistake.hash_in_name }
-
-  (label, some(rest)) = content.cut(':') else fail Mistake.unknown_line
-  keyword = keyword_of(label)
-  value = unicode.trim(rest)
   match keyword {
-    "year" => :this_year(parse_year(value) else fail Mistake.bad_year)
-    "remember" => :remember(parse_memory(value))
-    "household" => :household(parse_names(value))
-    "people" => :people(parse_names(value))
+    "year" => :this_year(parse_year(without_comment(rest)) else fail Mistake.bad_year)
+    "remember" => :remember(parse_memory(without_comment(rest)))
+    "household" => :household(parse_names(without_comment(rest)))
+    "people" => :people(parse_names(without_comment(rest)))
+    "wish" => parse_wish(rest)  // A wish's line has no comment.
     "never" => {
-      (giver, recipient) = parse_pairing(value)
+      (giver, recipient) = parse_pairing(without_comment(rest))
       :barred(giver, recipient)
     }
     else => {
-      year = parse_year(keyword) else fail Mistake.unknown_line
-      (giver, recipient) = parse_pairing(value)
+      year = parse_year(keyword)
+        else fail if has_hash_in_name(line) { Mistake.hash_in_name } else { Mistake.unknown_line }
+      (giver, recipient) = parse_pairing(without_comment(rest))
       :drew(year, giver, recipient)
     }
   }
 }
 
-fn keyword_of(label: Str) -> Text { unicode.trim(label).lower_ascii() }
+// Returns the keyword in lower case, and what follows its colon. With no colon, both are empty.
+fn cut_keyword(line: Str) -> (Text, Str) {
+  (label, some(rest)) = line.cut(':') else return ("", "")
+  (unicode.trim(label).lower_ascii(), rest)
+}
 
 fn is_line_break(char: Char) -> Bool {
   char is '\u{b}' | '\u{c}' | '\r' | '\u{85}' | '\u{2028}' | '\u{2029}'
 }
 
+fn without_comment(text: Str) -> Str {
+  if has_hash_in_name(text) { fail Mistake.hash_in_name }
+  unicode.trim(text.cut('#').0)
+}
+
 // Taking "Kid #1, Kid #2" for one name and a comment would leave someone out of the draw.
-fn could_continue_a_name(comment: Str) -> Bool {
-  comment.chars.first_where(char => char != '#') is some(first) and not first.is_space()
+fn has_hash_in_name(text: Str) -> Bool {
+  text.cut('#').1 is some(comment)
+    and comment.chars.first_where(char => char != '#') is some(first)
+    and not first.is_space()
 }
 
 fn parse_year(text: Str) -> Year? { Year.of(try text.parse_digits(10)) }

@@ -24,6 +24,13 @@ test "a line that could be misread is refused" {
   ) fails :bad_name
 }
 
+test "a line with several mistakes gets the first of a line break, a # in a name and the rest" {
+  expect parse("{each("wish", "wish #1:", "nonsense #1", "year: #1")}\u{85}x") fails :odd_line_break
+  expect parse("wish: #1\u{85}x") fails :control_in_wish
+  expect parse(each("Kid #1", "Kid #1: Ann", "wish #1: Ann: tea", "year: x #1")) fails :hash_in_name
+  expect parse(each("year", "2026", "people # : Ann", "2026 # : Ann -> Bob")) fails :unknown_line
+}
+
 test "a comment can't swallow an exclusion that an editor shows on the next line" {
   line_break = each("\r", "\u{85}", "\u{2028}", "\u{2029}")
   expect parse("# They fell out.{line_break}never: Ann -> Bob") fails :odd_line_break
