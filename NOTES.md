@@ -33,21 +33,29 @@
 ## Other rules that a user would notice
 
 ### Lines and names
-- A line ends with LF or CR LF. Any other line or page break in the middle of one is refused, so that
-  a comment can't hide the exclusion that seems to be on the next line.
+- A file is UTF-8, and a line ends with LF or CR LF. Any other line or page break in the middle of one
+  is refused, so that a comment can't hide the exclusion that seems to be on the next line.
+- After other text, a `#` needs a space next, so that a name such as `Kid #1` is refused and not cut
+  short. `Kid # 1` is Kid and a comment.
 - A year has four digits, and a draw that's supplied has to be from before this one's.
 - A person is listed once, so that two people who share a name aren't taken for one. Someone who has
   two homes needs `never:` lines for the second.
 - A name can't start with a dot, or have a control character or any of `# , : / \ < >`. A family
   member's has at most 251 bytes as it's listed, so that it can name their slip's file.
-- An unknown name in a `never:` line is an error.
+- Names match whatever their case, except that Turkish İ and ı don't match i and I. Invisible
+  characters and extra spaces don't make a different name. Of the apostrophes, only ' and ’ match.
+- A member's name that has the word `and` between spaces, in any case, or any of `& ; ， 、`, is one
+  person, since a couple may take part as one, and gets a note. `Ann + Bob` and `Ann und Bob` get none.
+- An unknown name in a `never:` or `wish:` line is an error. So is the same person on both sides of a
+  `->`, in any year.
+- Files that are refused get only the error, and no notes.
 
 ### Wishes
-- A wish's name follows the same rules as a `never:` line's, except that a `#` in it starts no comment.
-- A wish's control characters are the same as a name's, so they include a tab and the marks that change
-  the direction of text. An unusual line break in the middle of a `wish:` line gets that error too.
-  Tabs around a wish count as spaces, and a wish of only spaces and invisible characters is refused as
-  empty, even if some of them are tabs or those marks.
+- A wish's name ends at the second colon, and the wish is all the rest of the line. The name follows the
+  same rules as a `never:` line's, except that a `#` in it starts no comment.
+- A wish can't have a control character. As in a name, those include a tab, an unusual line break and
+  the marks that change the direction of text. Tabs around a wish count as spaces, and a wish of only
+  spaces and invisible characters is refused as empty, even if some of them are tabs or those marks.
 - A wish that's given twice is on the slip twice.
 - The spaces that hide the length of the wishes go at the end of a slip's last line, where they can't
   push anything out of sight.
@@ -57,6 +65,11 @@
   `remember:` reaches back to it, and the summary says so.
 - A year that the family skipped, or that came before its first draw, counts as missing. A year with
   any line doesn't, even if neither of its names is in the family.
+- A line counts as a member's giving or receiving even if the name at its other end is unknown. A line
+  that was removed on purpose, as advice may suggest, gets a note like any other that's missing.
+- The same gift on two lines, in any spelling that matches, isn't giving twice.
+- Earlier years' pairings aren't secret from the organizer. `chances` and advice show them, and a
+  warning can let them be worked out.
 - The note of missing years follows the notes of names and missing gifts. Those of givers who gave more
   than once come last, with the oldest year first.
 
@@ -64,26 +77,35 @@
 - Two people may draw each other.
 - Draws are numbered from 1, in dictionary order of their recipients, with people in the order that
   they're listed. So reordering the people renumbers the draws.
-- Twenty people who have a legal draw take under two seconds.
+- Twenty people who have a legal draw take under two seconds. Advice on hundreds of exclusions takes a
+  second or two for sixteen, and about half a minute for twenty.
 - Ann could work out Bob's gift if it isn't forced, and there's someone she can draw such that Bob has
   the same recipient in every legal draw where she draws them. Each such giver gets one warning, which
   names no recipient. The warnings, and the names in each, are in the order that people are listed.
 - Advice offers each exclusion that's enough alone, and each remembered year that's enough as a whole.
   If no one exclusion is enough, it also offers a set. It would rather give up older draws than newer
   ones, then `never:` lines, and households last.
+- Each edit in the advice has the file and line of every copy that has to go. Its count of lost secrets
+  has only forced pairings, and not the gifts that a slip would give away.
 - `--out` is refused if the folder exists, even empty, and the folders above it aren't made. The draw's
   number is never printed.
 
 ### Redraws
-- The old record is checked after the family's files, and before any note or advice. A line that can't
-  be understood is reported first. A gift that's typed twice counts as giving twice.
+- The old record is checked after the family's files, and before any note or advice. It may have only
+  this year's gifts, comments and blank lines. A line that can't be understood is reported first. A gift
+  that's typed twice counts as giving twice.
 - The old record may have any number of people, even if none of them is still in the family.
 - With no legal draw, `redraw` gives the notes and the advice, and none of its warnings, since
   nothing is redrawn.
 - The newcomers' warning asks only whether they could draw among themselves, so it's given even when
-  the others can't draw without them.
+  the others can't draw without them, or an old gift has since been excluded.
+- `redraw` has no `--number`. Its record has an ordinary one, so `draw --number N` gives the same gifts.
 - Someone whose recipient left is told that theirs changed.
 
 ### What's printed
 - Control characters in a file's or a folder's name are printed as escapes, such as `\x1b`. A tab is
   left as it is, as in an error about a line.
+- A chance is a fraction in lowest terms, and a percentage to the nearest tenth. That's `<0.1%` or
+  `>99.9%` where 0.0% or 100.0% wouldn't be exact.
+- Notes and warnings go to standard error. A closed pipe, as with `| head`, ends the command with 141.
+  If `draw` or `redraw` loses only its last lines of output, the draw has been saved.

@@ -1,0 +1,5 @@
+year: 2028
+
+household: Ann, Bob, Cy, Dee
+household: Eve, Gus, Hal  # Ida has dropped out.
+people: Jo
