@@ -173,8 +173,24 @@ fn parse_lines(sources: [Source]) -> List<Line> {
   claim if succeeds { result.map(line => line.entry) == entries_in(sources) }
 
   var lines = List<Line>()
-  for source in sources {
+  for at, source in sources {
+    // The invariants of these two loops spare the prover a search that may not succeed.
+    invariant every done in sources[..at] {
+      every text in done.text.lines() { is_read_into(lines, text) }
+    }
+
+    invariant lines.map(line => line.entry) == entries_in(sources[..at])
+
     for index, text in source.text.lines() {
+      invariant every done in sources[..at] {
+        every each in done.text.lines() { is_read_into(lines, each) }
+      }
+
+      invariant every each in source.text.lines()[..index] { is_read_into(lines, each) }
+      invariant lines.map(line => line.entry)
+        == entries_in(sources[..at])
+          + source.text.lines()[..index].filter_map(each => entry_on(each))
+
       place = "{source.name}:{index + 1}"
       parsed = entries.parse(text) catch mistake {
         fail Problem { message: "{place}: {mistake.message}" }
