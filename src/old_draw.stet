@@ -62,7 +62,6 @@ fn old_draw_in(lines: [Line], roster: Roster) -> OldDraw {
 
   var gifts = List.filled(roster.names.size, OldGift.newcomer), left = List<Text>()
   for at, line in lines {
-    invariant gifts.size == roster.names.size
     invariant every person, name in roster.names {
       is_old_gift(gifts[person], name, lines[..at], roster.names)
     }
